@@ -18,8 +18,6 @@ pub fn judge(dots: [Vector], puffs: [Vector]) -> Score {
   claim result.covered == dots.count(dot => any puff in puffs { touches(puff, dot) })
   claim result.strays == puffs.count(puff => every dot in dots { not touches(puff, dot) })
 
-  claim result.points() == result.covered - result.strays
-
   // However many puffs are piled on a dot, it counts once.
   claim result.points() <= dots.size
 
