@@ -1,0 +1,75 @@
+// A level is a greeting that has been traced back through a wind, and found to be possible.
+import ./lettering { Banner, Letter, Misprint }
+import ./pen
+import ./score { Score, judge }
+import ./sky { Spot }
+import ./vector { Vector }
+import ./wind { Wind }
+
+// How finely a stroke is sampled before it's traced back, in pixels.
+const trace_gap = 5.0
+
+// `arrival` is the tick at which the balloon comes, and the sky is scored.
+pub data Forecast { wind: Wind, arrival: Size, vapor: Size, banner: Banner }
+
+// The strokes that the wind will bend into one letter.
+pub data Trace { strokes: List<List<Vector>> }
+
+pub type Refusal = misprint(Misprint) | outside_sky | too_much_vapor(needed: Int) | torn_apart
+
+pub type Level {
+  pub readonly greeting: Text,
+  pub readonly forecast: Forecast,
+  pub readonly dots: List<Vector>,
+  pub readonly traces: List<Trace>,
+  // The puffs that a pen leaves along the traces. Being Spots, they're all in the sky.
+  pub readonly answer: List<Spot>,
+}
+  // Nobody is ever set a greeting that can't be written in full with the vapor that they have.
+  claim @answer.size <= @forecast.vapor
+  claim @forecast.score(@dots, @answer).points() == @dots.size > 0
+
+// Where a puff is when the balloon arrives.
+pub fn Forecast.landing(self, puff: Spot) -> Vector { @wind.carry(puff.point(), @arrival) }
+
+pub fn Forecast.score(self, dots: [Vector], puffs: [Spot]) -> Score {
+  judge(dots, puffs.map(puff => @landing(puff)))
+}
+
+fn Forecast.trace(self, letter: Letter) -> Trace {
+  Trace {
+    strokes: letter.strokes.map(stroke => {
+      stroke.sampled(trace_gap).map(point => @wind.trace_back(point, @arrival))
+    }),
+  }
+}
+
+// The only way to make a level. It traces the greeting back, draws the result with the player's own
+// pen, and then lets the wind blow that forward to see that it scores full marks.
+pub fn Level.new(greeting: Str, forecast: Forecast) -> Level fails Refusal {
+  claim if succeeds {
+    result.greeting == greeting and identical(result.forecast, forecast)
+  }
+
+  letters = lettering.lay_out(greeting, forecast.banner) catch e { fail Refusal.misprint(e) }
+  dots = lettering.dots_of(letters)
+  if dots.is_empty() { fail Refusal.misprint(:blank) }
+
+  traces = letters.map(letter => forecast.trace(letter))
+  answer = puffs_along(traces) else fail Refusal.outside_sky
+  if answer.size > forecast.vapor { fail Refusal.too_much_vapor(answer.size) }
+  if forecast.score(dots, answer).points() != dots.size { fail Refusal.torn_apart }
+
+  Level { greeting, forecast, dots, traces, answer }
+}
+
+// This is none if a stroke leaves the sky.
+fn puffs_along(traces: [Trace]) -> List<Spot>? {
+  var puffs = List<Spot>()
+  for stroke in traces.flat_map(trace => trace.strokes) {
+    if stroke.any(point => Spot.near(point) is none) { return none }
+    for point in pen.trail(stroke) { puffs.push(try Spot.near(point)) }
+  }
+
+  puffs
+}
