@@ -14,7 +14,7 @@
   --sky-width: max(30rem, (100dvh - 14.5rem) * 5 / 3);
 }
 
-body { background: var(--night) }
+html, body { background: var(--night) }
 
 .page {
   display: grid;

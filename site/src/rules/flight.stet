@@ -1,7 +1,7 @@
 // Every moment of an attempt, worked out ahead so that it can be played, rewound or looped.
 import ./level { Forecast }
 import ./sky { Spot }
-import ./vector { Vector }
+import ./vector { Vector, point_along }
 
 // The wind blows on for this many ticks after the balloon has come, which a loop shows.
 pub const encore = 45
@@ -14,8 +14,5 @@ pub fn Flight.new(forecast: Forecast, puffs: [Spot]) -> Flight {
 
 // Frames fall between ticks, so `tick` may have a fraction.
 pub fn Flight.puffs_at(self, tick: F64) -> List<Vector> {
-  @tracks.map(track => {
-    before = tick.floor().to_int_clamped(0, track.size - 2)
-    track[before].toward(track[before + 1], (tick - F64(before)).clamp(0.0, 1.0))
-  })
+  @tracks.map(track => point_along(track, tick))
 }

@@ -1,6 +1,7 @@
 // The sky that the player draws in.
 import browser
 import ../paint/brush { Brush }
+import ../paint/currents
 import ../paint/marks
 import ../paint/scenery
 import ../state/game
@@ -25,6 +26,7 @@ fn animate(canvas: HTMLCanvasElement) {
 
 fn paint(brush: Brush, seconds: F64) {
   scenery.backdrop(brush, game.puzzle.weather, seconds)
+  currents.paint(brush, game.puzzle.weather, seconds)
   scenery.cloud_bank(brush, game.puzzle.weather, seconds)
   marks.dots(brush, game.puzzle.level.dots)
 }
