@@ -49,3 +49,12 @@ canvas { display: block; width: 100%; height: auto; aspect-ratio: 5 / 3; border-
 [role=tabpanel] { padding: 0 }
 
 .play { display: grid; grid-template-columns: minmax(0, 1fr) var(--side); gap: 1rem; align-items: start }
+
+.easel { display: grid; grid-template-columns: minmax(0, 1fr); gap: 0.5rem }
+#sky { cursor: crosshair; touch-action: none; user-select: none }
+
+.toolbar { display: flex; flex-wrap: wrap; align-items: center; gap: 0.4rem; min-height: 2.75rem }
+
+.vapor { flex: 1 1 8rem; gap: 0.25rem; margin-inline: 0.5rem; color: var(--soft); font-variant-numeric: tabular-nums }
+.vapor progress { width: 100%; height: 0.5rem; --primary: white }
+.vapor.spent { color: #ff9d8f }

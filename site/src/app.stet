@@ -4,6 +4,7 @@ import widgets/tabs
 import ./rules/weather { Weather }
 import ./state/game
 import ./views/stage { Stage }
+import ./views/toolbar { Toolbar }
 
 view Page() {
   <div class="page dark">
@@ -21,7 +22,9 @@ view Page() {
     </tabs.Tabs>
     <main>
       <tabs.Panel id="skies">
-        <div class="play"><Stage/></div>
+        <div class="play">
+          <div class="easel"><Stage/><Toolbar/></div>
+        </div>
       </tabs.Panel>
     </main>
   </div>

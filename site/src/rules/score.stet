@@ -1,7 +1,7 @@
 // The score: the dots that are covered, minus the puffs that are astray.
 import ./vector { Vector }
 
-// A puff covers each dot that's this near to its center, which is when the two are drawn touching.
+// A puff covers each dot that's this near to its center.
 pub const reach = 18.0
 
 pub data Score { covered: Size, strays: Size }

@@ -65,3 +65,6 @@ const day: List<Puzzle> = Weather.all.map(weather => {
 
 // The sky with its own greeting.
 pub fn Weather.puzzle(self) -> Puzzle { day[Int(self)] }
+
+// Tells one puzzle from another, in storage too.
+pub fn Puzzle.key(self) -> Text { "{@weather.name}:{@level.greeting}" }

@@ -1,0 +1,84 @@
+// The drawing that's in progress, and the hand that's making it.
+import extra/undo
+import ../rules/draft { Draft }
+import ../rules/pen { Pen }
+import ../rules/vector { Vector }
+import ../rules/weather { Weather }
+
+pub type Tool = pen | eraser
+
+// `hand` is the pointer that began the stroke, so that a second finger can't take it over.
+data Stroke { hand: Int, tool: Tool, pen: Pen, before: Draft }
+
+pub var draft = Draft(Weather.dawn.vapor)
+pub var tool = Tool.pen
+pub var pointer: Vector? = none
+
+var stroke: Stroke? = none
+var history = undo.History<Draft>.new()
+
+pub live can_undo = @history.can_undo()
+
+pub fn choose(next: Tool) { @tool = next }
+
+pub fn press(hand: Int, at: Vector) {
+  if @stroke is some(held) and held.hand != hand { return }
+
+  finish_stroke()
+  @pointer = at
+  @stroke = Stroke { hand, tool: @tool, pen: Pen(at), before: @draft }
+  apply(@tool, [at])
+}
+
+pub fn move_to(hand: Int, at: Vector) {
+  if @stroke is some(held) and held.hand != hand { return }
+
+  @pointer = at
+  var held = @stroke else return
+  apply(held.tool, held.pen.move_to(at))
+  @stroke = held
+}
+
+fn apply(used: Tool, points: [Vector]) {
+  match used {
+    :pen => @draft.draw(points)
+    :eraser => for point in points { @draft.rub_out(point) }
+  }
+}
+
+pub fn lift(hand: Int) {
+  if @stroke?.hand == hand { finish_stroke() }
+}
+
+// The browser has taken the touch for something else, so it wasn't meant as a stroke.
+pub fn abandon(hand: Int) {
+  if @stroke?.hand != hand { return }
+  if @stroke.take() is some(held) { @draft = held.before }
+}
+
+pub fn leave() { @pointer = none }
+
+// Whatever else changes the draft calls this first, since a key can be pressed in mid-stroke.
+pub fn finish_stroke() {
+  held = @stroke.take() else return
+  apply(held.tool, held.pen.lift())
+  if @draft != held.before { @history.record(held.before) }
+}
+
+pub fn undo_stroke() {
+  finish_stroke()
+  @history.undo(edit @draft)
+}
+
+pub fn clear() {
+  finish_stroke()
+  @history.change(edit @draft, it => it = Draft(it.vapor))
+}
+
+// Puts another draft on the easel, and returns the one that was there.
+pub fn swap(next: Draft) -> Draft {
+  finish_stroke()
+  @history.clear()
+  @tool = :pen
+  replace(edit @draft, next)
+}
