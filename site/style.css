@@ -51,10 +51,43 @@ canvas { display: block; width: 100%; height: auto; aspect-ratio: 5 / 3; border-
 .play { display: grid; grid-template-columns: minmax(0, 1fr) var(--side); gap: 1rem; align-items: start }
 
 .easel { display: grid; grid-template-columns: minmax(0, 1fr); gap: 0.5rem }
-#sky { cursor: crosshair; touch-action: none; user-select: none }
+.stage { position: relative }
+#sky.drawing { cursor: crosshair; touch-action: none; user-select: none }
 
 .toolbar { display: flex; flex-wrap: wrap; align-items: center; gap: 0.4rem; min-height: 2.75rem }
 
 .vapor { flex: 1 1 8rem; gap: 0.25rem; margin-inline: 0.5rem; color: var(--soft); font-variant-numeric: tabular-nums }
 .vapor progress { width: 100%; height: 0.5rem; --primary: white }
 .vapor.spent { color: #ff9d8f }
+
+.tools { display: flex; align-items: center; gap: 0.25rem; margin: 0; padding: 0; border: 0 }
+
+button.primary { background: var(--gold); border-color: var(--gold); color: #2b2200; font-weight: 600 }
+button.go { min-width: 11rem; min-height: 2.6rem }
+
+.clock { display: flex; align-items: center; gap: 0.75rem; color: var(--soft); font-variant-numeric: tabular-nums }
+.clock .now { min-width: 4.2em; color: white }
+.clock input { flex: 1; min-width: 0; height: 1.25rem; min-height: 0; accent-color: var(--gold) }
+.clock .arrival { color: var(--gold) }
+
+.verdict {
+  position: absolute;
+  inset: 0.75rem 0 auto;
+  width: fit-content;
+  margin-inline: auto;
+  padding: 0.5rem 1.25rem;
+  border-radius: var(--radius);
+  background: rgb(16 20 46 / 0.78);
+  text-align: center;
+  pointer-events: none;
+}
+
+.remark { font: italic 1.2rem var(--font-heading) }
+.remark .stars { margin-inline-end: 0.6rem; font-style: normal }
+.sum { font-size: 1rem }
+.sum strong { font-size: 1.3em }
+.covered { color: var(--gold) }
+.strays { color: #ff9d8f }
+
+.stars { color: rgb(255 255 255 / 0.22); white-space: nowrap }
+.stars .earned { color: var(--gold) }

@@ -3,6 +3,7 @@
 import widgets/tabs
 import ./rules/weather { Weather }
 import ./state/game
+import ./views/clock { Clock }
 import ./views/stage { Stage }
 import ./views/toolbar { Toolbar }
 
@@ -23,7 +24,7 @@ view Page() {
     <main>
       <tabs.Panel id="skies">
         <div class="play">
-          <div class="easel"><Stage/><Toolbar/></div>
+          <div class="easel"><Stage/><Clock/><Toolbar/></div>
         </div>
       </tabs.Panel>
     </main>

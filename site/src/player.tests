@@ -1,5 +1,5 @@
 // What a player does and sees, in the sky's own pixels.
-import test_tabs { BrowserTab, TestColor, css, open_blank_tab, wait }
+import test_tabs { BrowserTab, TestColor, becomes_true, css, open_blank_tab, wait }
 
 pub const canvas = css("#sky")
 
@@ -41,3 +41,27 @@ pub fn draw(tab: BrowserTab, points: [(Int, Int)]) {
 }
 
 pub fn vapor(tab: BrowserTab) -> Text { tab.texts(css(".vapor span")).join("") }
+
+pub fn is_coral(seen: TestColor) -> Bool { seen.r > 220 and seen.g < 130 and seen.b < 130 }
+
+// In the first sky, this becomes the left side of the H, which has 10 of the 41 dots.
+pub fn draw_stem(tab: BrowserTab) { draw(tab, [(236, 189), (208, 251), (182, 325), (174, 394)]) }
+
+// Three puffs that pass well above the first sky's greeting.
+pub fn draw_strays(tab: BrowserTab) { draw(tab, [(100, 60), (122, 60)]) }
+
+pub fn draw_hi(tab: BrowserTab) {
+  draw_stem(tab)
+  draw(tab, [(193, 287), (289, 272)])
+  draw(tab, [(336, 187), (305, 242), (277, 304), (265, 361)])
+  draw(tab, [(400, 185), (474, 185)])
+  draw(tab, [(437, 185), (412, 234), (385, 285), (370, 331)])
+  draw(tab, [(330, 341), (414, 325)])
+}
+
+pub fn blow(tab: BrowserTab) {
+  tab.click("Let the wind blow")
+  expect becomes_true(6s, () => sum(tab) != "")
+}
+
+pub fn sum(tab: BrowserTab) -> Text { tab.texts(css(".verdict .sum")).join("") }

@@ -1,7 +1,9 @@
 // What's painted to help the player, and is left out of the finished animation.
+import math { tau }
 import ./brush { Brush }
-import ./palette { gold }
+import ./palette { coral, gold }
 import ../rules/draft
+import ../rules/score
 import ../rules/vector { Vector }
 
 const outline = "rgb(20 24 70 / 0.45)"
@@ -15,3 +17,22 @@ pub fn eraser(brush: Brush, at: Vector) {
   brush.discs([at], draft.eraser_radius, "rgb(20 24 70 / 0.2)")
   brush.stroke(1.5, "white")
 }
+
+// A dot that's covered turns into a sparkle, and one that's missed into an empty ring.
+pub fn judged_dots(brush: Brush, centers: [Vector], landings: [Vector]) {
+  covered = centers.filter(dot => score.is_covered(dot, landings))
+  brush.lines(covered.map(sparkle), 1.0, "#e8a317")
+  brush.fill("#ffc233")
+  brush.circles(centers.filter(dot => not score.is_covered(dot, landings)), 4.5)
+  brush.stroke(4.0, outline)
+  brush.stroke(1.8, gold)
+}
+
+fn sparkle(center: Vector) -> List<Vector> {
+  List.filled_by(9, corner => {
+    angle = F64(corner) * tau / 8.0
+    center + Vector { x: angle.cos(), y: angle.sin() } * (if corner % 2 == 0 { 5.0 } else { 1.5 })
+  })
+}
+
+pub fn strays(brush: Brush, centers: [Vector]) { brush.discs(centers, 3.2, coral) }

@@ -3,6 +3,7 @@ import ../rules/vector { Vector }
 import ../rules/weather { Weather }
 
 pub const gold = "#ffd766"
+pub const coral = "#f2545b"
 
 pub data Palette { zenith: Text, middle: Text, horizon: Text, shade: Text }
 

@@ -8,8 +8,9 @@ import ./vector { Vector }
 pub type Attempt {
   pub readonly puffs: List<Spot>,
   pub readonly score: Score,
-  // Where each puff is at the announced tick.
+  // These two have an entry for each puff, and tell how it stood at the announced tick.
   pub readonly landings: List<Vector>,
+  pub readonly is_stray: List<Bool>,
 }
 
 pub fn can_fly(level: Level, puffs: [Spot]) -> Bool { 0 < puffs.size <= level.forecast.vapor }
@@ -23,7 +24,21 @@ pub fn fly(level: Level, puffs: [Spot]) -> Attempt? {
 
   if not can_fly(level, puffs) { return none }
   landings = puffs.map(puff => level.forecast.landing(puff))
-  Attempt { puffs, landings, score: score.judge(level.dots, landings) }
+  is_stray = landings.map(landing => score.is_stray(landing, level.dots))
+  Attempt { puffs, landings, is_stray, score: score.judge(level.dots, landings) }
 }
 
 pub fn Attempt.points(self) -> Int { @score.points() }
+
+// Given where each puff is at some moment, these pick out the ones that end up astray, or don't.
+pub fn Attempt.strays_among(self, places: [Vector]) -> List<Vector> { @among(places, true) }
+pub fn Attempt.hits_among(self, places: [Vector]) -> List<Vector> { @among(places, false) }
+
+fn Attempt.among(self, places: [Vector], is_stray: Bool) -> List<Vector> {
+  var found = List<Vector>()
+  for i, place in places {
+    if @is_stray[i] == is_stray { found.push(place) }
+  }
+
+  found
+}

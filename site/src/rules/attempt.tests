@@ -6,6 +6,8 @@ test "puffs are scored where they are at the announced tick, and at no other" {
   expect attempt.landings.map(at => at.x.round()) == [451.0, 500.0, 400.0]
   expect attempt.score == Score { covered: 1, strays: 2 }
   expect attempt.points() == -1
+  expect attempt.hits_among(attempt.landings) == attempt.landings[..1]
+  expect attempt.strays_among(attempt.landings) == attempt.landings[1..]
 }
 
 test "nothing flies without puffs, or with more than there's vapor for" {

@@ -1,12 +1,31 @@
-// The puzzle that's being played.
+// The puzzle that's being played, and the flight of the player's drawing through it.
 import ./easel
+import ../rules/attempt { Attempt, fly }
 import ../rules/draft { Draft }
+import ../rules/flight { Flight }
 import ../rules/weather { Puzzle, Weather }
+import ../rules/wind { ticks_per_second }
+
+// A hidden tab gets no frames, so a longer gap than this counts as this many milliseconds.
+const longest_frame = 250.0
+
+pub data Launch { attempt: Attempt, flight: Flight }
+
+pub type Phase = drawing | flying(Launch) | landed(Launch)
 
 pub var puzzle = Weather.dawn.puzzle()
+pub var phase = Phase.drawing
+
+// The moment that's on show. It has no say in the score, which was settled at the launch.
+pub var tick = 0.0
 
 // A look at another sky doesn't cost the player the drawing that they've begun.
 var shelved = Map<Text, Draft>()
+
+pub live arrival = @puzzle.level.forecast.arrival
+pub live is_drawing = @phase is :drawing
+pub live is_flying = @phase is :flying(_)
+pub live has_landed = @phase is :landed(_)
 
 pub fn open(next: Puzzle) {
   if next.key() == @puzzle.key() { return }
@@ -14,4 +33,48 @@ pub fn open(next: Puzzle) {
   waiting = @shelved.get(next.key()) else Draft(next.level.forecast.vapor)
   @shelved[@puzzle.key()] = easel.swap(waiting)
   @puzzle = next
+  back_to_drawing()
+}
+
+pub fn release() {
+  if not @is_drawing { return }
+
+  easel.finish_stroke()
+  attempt = fly(@puzzle.level, easel.draft.puffs) else return
+  @phase = :flying(Launch { flight: Flight(@puzzle.level.forecast, attempt.puffs), attempt })
+}
+
+task blow {
+  run while @is_flying
+
+  var last_frame = await Window.next_frame()
+  while @tick < F64(@arrival) {
+    now = await Window.next_frame()
+    ticks = min(now - last_frame, longest_frame) * F64(ticks_per_second) / 1000.0
+    @tick = min(@tick + ticks, F64(@arrival))
+    last_frame = now
+  }
+
+  land()
+}
+
+fn land() {
+  :flying(launch) = @phase else return
+  @phase = :landed(launch)
+}
+
+pub fn rewind_to(moment: Int) {
+  if @has_landed { @tick = F64(moment.clamp(0, @arrival)) }
+}
+
+// The drawing is still on the easel, as it was when it was let go.
+pub fn back_to_drawing() {
+  @phase = :drawing
+  @tick = 0.0
+}
+
+pub fn start_afresh() {
+  back_to_drawing()
+  easel.clear()
+  easel.choose(:pen)
 }

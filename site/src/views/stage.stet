@@ -1,5 +1,6 @@
 // The sky that the player draws in.
 import browser
+import ./verdict { Verdict }
 import ../paint/brush { Brush }
 import ../paint/clouds
 import ../paint/currents
@@ -11,19 +12,29 @@ import ../state/easel
 import ../state/game
 
 pub view Stage() {
-  <canvas
-    id="sky"
-    width="1000"
-    height="600"
-    role="img"
-    aria-label="The sky, with {game.puzzle.level.greeting} in dots"
-    on.mount={await animate(element)}
-    on.pointerdown={if event.button == 0 { easel.press(event.id, position(event)) }}
-    on.pointermove={easel.move_to(event.id, position(event))}
-    on.pointerup={easel.lift(event.id)}
-    on.pointercancel={easel.abandon(event.id)}
-    on.pointerleave={easel.leave()}
-  ></canvas>
+  <div class="stage">
+    <canvas
+      id="sky"
+      class.drawing={game.is_drawing}
+      width="1000"
+      height="600"
+      role="img"
+      aria-label="The sky, with {game.puzzle.level.greeting} in dots"
+      on.mount={await animate(element)}
+      on.pointerdown={
+        if event.button == 0 and game.is_drawing { easel.press(event.id, position(event)) }
+      }
+      on.pointermove={easel.move_to(event.id, position(event))}
+      on.pointerup={easel.lift(event.id)}
+      on.pointercancel={easel.abandon(event.id)}
+      on.pointerleave={easel.leave()}
+    ></canvas>
+    <div role="status">
+      if game.phase is :landed(launch) {
+        <Verdict earned={launch.attempt.score} dots={game.puzzle.level.dots.size}/>
+      }
+    </div>
+  </div>
 }
 
 // The event gives pixels on the screen, and the sky may be shown at any size.
@@ -43,7 +54,27 @@ fn paint(brush: Brush, seconds: F64) {
   scenery.backdrop(brush, weather, seconds)
   currents.paint(brush, weather, seconds)
   scenery.cloud_bank(brush, weather, seconds)
-  clouds.trail(brush, weather, easel.draft.puffs.map(puff => puff.point()), 0.0)
+  match game.phase {
+    :drawing => paint_drawing(brush)
+    :flying(launch) => paint_flight(brush, launch)
+    :landed(launch) => paint_result(brush, launch)
+  }
+}
+
+fn paint_drawing(brush: Brush) {
+  clouds.trail(brush, game.puzzle.weather, easel.draft.puffs.map(puff => puff.point()), 0.0)
   marks.dots(brush, game.puzzle.level.dots)
   if easel.tool == :eraser and easel.pointer is some(at) { marks.eraser(brush, at) }
+}
+
+fn paint_flight(brush: Brush, launch: game.Launch) {
+  clouds.trail(brush, game.puzzle.weather, launch.flight.puffs_at(game.tick), game.tick)
+  marks.dots(brush, game.puzzle.level.dots)
+}
+
+fn paint_result(brush: Brush, launch: game.Launch) {
+  puffs = launch.flight.puffs_at(game.tick)
+  clouds.trail(brush, game.puzzle.weather, puffs, game.tick)
+  marks.judged_dots(brush, game.puzzle.level.dots, launch.attempt.landings)
+  marks.strays(brush, launch.attempt.strays_among(puffs))
 }

@@ -1,10 +1,34 @@
 // The controls under the sky.
 import icons { Icon }
 import ../state/easel
+import ../state/game
 
 pub view Toolbar() {
   <div class="toolbar">
-    <div class="segmented" role="group" aria-label="Tool">
+    <Tools/>
+    <Vapor left={easel.draft.vapor_left()} total={easel.draft.vapor}/>
+    if game.has_landed {
+      <button on.click={game.back_to_drawing()}><Icon name={icons.pencil}/>"Touch up"</button>
+    }
+    // One button serves every phase, so that it keeps the focus from launch to landing.
+    <button
+      class="primary go"
+      aria-disabled={game.is_flying}
+      disabled={easel.draft.puffs.is_empty()}
+      on.click={if game.has_landed { game.start_afresh() } else { game.release() }}
+    >
+      match game.phase {
+        :drawing => { <Icon name={icons.wind}/>"Let the wind blow" }
+        :flying(_) => "Here they come…"
+        :landed(_) => { <Icon name={icons.rotate_ccw}/>"Try again" }
+      }
+    </button>
+  </div>
+}
+
+view Tools() {
+  <fieldset class="tools" aria-label="Tools" disabled={not game.is_drawing}>
+    <div class="segmented">
       <button aria-pressed={easel.tool == :pen} on.click={easel.choose(:pen)}>
         <Icon name={icons.brush}/>"Draw"
       </button>
@@ -18,8 +42,7 @@ pub view Toolbar() {
     <button class="ghost" disabled={easel.draft.puffs.is_empty()} on.click={easel.clear()}>
       <Icon name={icons.trash_2}/>"Clear"
     </button>
-    <Vapor left={easel.draft.vapor_left()} total={easel.draft.vapor}/>
-  </div>
+  </fieldset>
 }
 
 view Vapor(left: Int, total: Int) {

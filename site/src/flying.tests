@@ -1,0 +1,90 @@
+import test_tabs { css, role, wait }
+import ./player { blow, color, draw, draw_hi, draw_stem, draw_strays, is_cloud, is_coral }
+import ./player { open_game, sum, vapor }
+
+with test_tabs
+
+test "the score is the dots covered minus the strays, and comes at the announced tick" {
+  tab = open_game()
+  expect tab.is_visible("Tick 0") and tab.is_visible("Balloon arrives at tick 90")
+  draw_stem(tab)
+  draw_strays(tab)
+  tab.click("Let the wind blow")
+  wait(2500ms)
+  expect sum(tab) == ""
+  wait(1s)
+  expect sum(tab) == "10 of 41 dots − 3 stray puffs = 7" and tab.is_visible("Tick 90")
+  expect tab.attribute(css(".verdict .stars"), "aria-label") == "0 of 3 stars"
+
+  // High up there's only the breeze, which has taken the first stray 300 right and 12 up.
+  expect is_coral(color(tab, 400.0, 48.0)) and not is_coral(color(tab, 100.0, 60.0))
+  expect is_cloud(color(tab, 554.0, 203.0)) and not is_cloud(color(tab, 222.0, 220.0))
+}
+
+test "a well drawn greeting gets full marks" {
+  tab = open_game()
+  draw_hi(tab)
+  blow(tab)
+  expect sum(tab) == "41 of 41 dots − 0 stray puffs = 41"
+  expect tab.attribute(css(".verdict .stars"), "aria-label") == "3 of 3 stars"
+}
+
+test "the same drawing scores the same, at any frame rate and after a spell in the background" {
+  tab = open_game()
+  draw_stem(tab)
+  draw_strays(tab)
+  blow(tab)
+  first = sum(tab)
+  tab.click("Touch up")
+  tab.set_frame_rate(7)
+  tab.click("Let the wind blow")
+  wait(1s)
+  tab.hide()
+  wait(20s)
+  tab.show()
+  wait(3s)
+  expect sum(tab) == first and first != ""
+}
+
+test "rewinding shows the flight again, and leaves the score alone" {
+  tab = open_game()
+  draw_strays(tab)
+  expect tab.is_disabled("Rewind the flight")
+  blow(tab)
+  tab.type("Rewind the flight", "30")
+  expect tab.is_visible("Tick 30") and is_coral(color(tab, 200.0, 56.0))
+  expect sum(tab) == "0 of 41 dots − 3 stray puffs = -3"
+}
+
+test "nothing can be drawn once the wind has the drawing, and nothing flies without one" {
+  tab = open_game()
+  expect tab.is_disabled("Let the wind blow")
+  draw_strays(tab)
+  tab.double_click("Let the wind blow")
+  draw(tab, [(100, 300), (300, 300)])
+  wait(4s)
+  draw(tab, [(100, 300), (300, 300)])
+  tab.click("Touch up")
+  expect vapor(tab) == "Vapor 127 of 130" and tab.is_visible("Tick 0")
+}
+
+test "Try again clears the sky, and Undo brings the drawing back" {
+  tab = open_game()
+  draw_strays(tab)
+  blow(tab)
+  tab.click("Try again")
+  expect vapor(tab) == "Vapor 130 of 130" and sum(tab) == ""
+  tab.click("Undo")
+  expect vapor(tab) == "Vapor 127 of 130"
+}
+
+test "leaving in mid-flight calls the flight off" {
+  tab = open_game()
+  draw_strays(tab)
+  tab.click("Let the wind blow")
+  wait(1s)
+  tab.click(role(:tab, "Thermal"))
+  wait(4s)
+  expect sum(tab) == "" and tab.is_visible("Tick 0")
+  expect tab.is_visible("Balloon arrives at tick 120")
+}
