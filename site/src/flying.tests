@@ -1,4 +1,4 @@
-import test_tabs { css, role, wait }
+import test_tabs { TestColor, css, role, wait }
 import ./player { blow, color, draw, draw_hi, draw_stem, draw_strays, is_cloud, is_coral }
 import ./player { open_game, sum, vapor }
 
@@ -88,3 +88,13 @@ test "leaving in mid-flight calls the flight off" {
   expect sum(tab) == "" and tab.is_visible("Tick 0")
   expect tab.is_visible("Balloon arrives at tick 120")
 }
+
+test "the balloon is under the greeting at the announced tick" {
+  tab = open_game()
+  expect not is_wicker(color(tab, 500.0, 529.0))
+  draw_strays(tab)
+  blow(tab)
+  expect is_wicker(color(tab, 500.0, 529.0))
+}
+
+fn is_wicker(seen: TestColor) -> Bool { (seen.r, seen.g, seen.b) == (0xa8, 0x70, 0x3f) }

@@ -8,6 +8,7 @@ import ./vector { Vector }
 pub type Attempt {
   pub readonly puffs: List<Spot>,
   pub readonly score: Score,
+  pub readonly stars: Size,
   // These two have an entry for each puff, and tell how it stood at the announced tick.
   pub readonly landings: List<Vector>,
   pub readonly is_stray: List<Bool>,
@@ -25,7 +26,9 @@ pub fn fly(level: Level, puffs: [Spot]) -> Attempt? {
   if not can_fly(level, puffs) { return none }
   landings = puffs.map(puff => level.forecast.landing(puff))
   is_stray = landings.map(landing => score.is_stray(landing, level.dots))
-  Attempt { puffs, landings, is_stray, score: score.judge(level.dots, landings) }
+  earned = score.judge(level.dots, landings)
+  stars = score.stars(earned.points(), level.dots.size)
+  Attempt { puffs, score: earned, stars, landings, is_stray }
 }
 
 pub fn Attempt.points(self) -> Int { @score.points() }

@@ -1,15 +1,23 @@
 // The sky that the player draws in.
 import browser
 import ./verdict { Verdict }
+import ../paint/balloon
 import ../paint/brush { Brush }
 import ../paint/clouds
 import ../paint/currents
+import ../paint/folk { Mood }
 import ../paint/marks
 import ../paint/scenery
 import ../rules/sky
 import ../rules/vector { Vector }
 import ../state/easel
 import ../state/game
+
+live mood: Mood = match game.phase {
+  :drawing => :hopeful
+  :flying(_) => :breathless
+  :landed(launch) => folk.mood_for(launch.attempt.stars)
+}
 
 pub view Stage() {
   <div class="stage">
@@ -31,7 +39,7 @@ pub view Stage() {
     ></canvas>
     <div role="status">
       if game.phase is :landed(launch) {
-        <Verdict earned={launch.attempt.score} dots={game.puzzle.level.dots.size}/>
+        <Verdict attempt={launch.attempt} dots={game.puzzle.level.dots.size}/>
       }
     </div>
   </div>
@@ -53,7 +61,9 @@ fn paint(brush: Brush, seconds: F64) {
   weather = game.puzzle.weather
   scenery.backdrop(brush, weather, seconds)
   currents.paint(brush, weather, seconds)
+  balloon.paint(brush, game.tick / F64(game.arrival), seconds, is_waving: @mood == :delighted)
   scenery.cloud_bank(brush, weather, seconds)
+  folk.paint(brush, weather, @mood, seconds)
   match game.phase {
     :drawing => paint_drawing(brush)
     :flying(launch) => paint_flight(brush, launch)

@@ -1,5 +1,6 @@
 // What an attempt scored, and what the visitors made of it.
-import ../rules/score { Score, max_stars }
+import ../rules/attempt { Attempt }
+import ../rules/score { max_stars }
 
 table remark(stars: Size) -> Str {
   0    => "“What a curious cloud.”"
@@ -8,11 +9,11 @@ table remark(stars: Size) -> Str {
   else => "“They wrote it just for us!”"
 }
 
-pub view Verdict(earned: Score, dots: Size) {
-  stars = score.stars(earned.points(), dots)
+pub view Verdict(attempt: Attempt, dots: Size) {
+  earned = attempt.score
 
   <div class="verdict">
-    <p class="remark"><Stars count={stars}/>{remark(stars)}</p>
+    <p class="remark"><Stars count={attempt.stars}/>{remark(attempt.stars)}</p>
     <p class="sum">
       <span class="covered">"{earned.covered} of {dots} dots"</span>
       " − "
