@@ -1,0 +1,59 @@
+// What's remembered of the attempts at one puzzle. It holds drawings and no scores, since the wind
+// gives a drawing the same score whenever it's asked.
+import json { Json }
+import ./attempt { Attempt, can_fly, fly }
+import ./level { Level }
+import ./sky { Spot }
+
+pub const most_ghosts = 5
+
+pub type Logbook {
+  pub readonly best: List<Spot> = [],
+  // The newest comes first.
+  pub readonly recent: List<List<Spot>> = [],
+  pub readonly flights: u32 = 0,
+}
+
+Logbook is Json
+
+pub fn Logbook.new() -> Logbook { Logbook {} }
+
+spec fn points(level: Level, puffs: [Spot]) -> Int {
+  level.forecast.score(level.dots, puffs).points()
+}
+
+pub fn Logbook.record(edit self, level: Level, puffs: [Spot]) {
+  spec had_best = can_fly(level, old @best)
+  claim if not can_fly(level, puffs) { identical(self, old self) }
+
+  // The best is replaced by a higher score, and by nothing else.
+  claim if can_fly(level, puffs) {
+    @best
+      == if had_best and points(level, old @best) >= points(level, puffs) {
+        old @best
+      } else {
+        puffs
+      }
+  }
+
+  // Nobody loses their best result by trying again.
+  claim if had_best {
+    can_fly(level, @best) and points(level, @best) >= points(level, old @best)
+  }
+
+  claim if can_fly(level, puffs) { @recent.size > 0 and @recent[0] == puffs }
+
+  attempt = fly(level, puffs) else return
+  if @is_beaten_by(level, attempt) { @best = puffs }
+
+  // A drawing that's flown twice leaves one ghost.
+  @recent.retain(earlier => earlier != puffs)
+  @recent.insert(0, puffs)
+  @recent.truncate(most_ghosts)
+  @flights = @flights.checked_add(1) else @flights
+}
+
+fn Logbook.is_beaten_by(self, level: Level, attempt: Attempt) -> Bool {
+  best = fly(level, @best) else return true
+  attempt.points() > best.points()
+}
