@@ -8,10 +8,23 @@
   --gold: #ffd766;
   --night: #10142e;
   --panel: #1a2045;
+  --stray: #ff9d8f;
   --soft: #b4bbe0;
   --side: 18.5rem;
   /* The sky is as large as it can be with its controls still in the window. */
   --sky-width: max(30rem, (100dvh - 14.5rem) * 5 / 3);
+}
+
+/* The look's own grays would be muddy against the night. */
+.page.dark {
+  --background: var(--night);
+  --card: var(--panel);
+  --popover: var(--panel);
+  --muted: #272f60;
+  --secondary: #2d3670;
+  --accent: #343e80;
+  --border: #343e80;
+  --muted-foreground: var(--soft);
 }
 
 html, body { background: var(--night) }
@@ -51,14 +64,16 @@ canvas { display: block; width: 100%; height: auto; aspect-ratio: 5 / 3; border-
 .play { display: grid; grid-template-columns: minmax(0, 1fr) var(--side); gap: 1rem; align-items: start }
 
 .easel { display: grid; grid-template-columns: minmax(0, 1fr); gap: 0.5rem }
-.stage { position: relative }
 #sky.drawing { cursor: crosshair; touch-action: none; user-select: none }
 
 .toolbar { display: flex; flex-wrap: wrap; align-items: center; gap: 0.4rem; min-height: 2.75rem }
 
 .vapor { flex: 1 1 8rem; gap: 0.25rem; margin-inline: 0.5rem; color: var(--soft); font-variant-numeric: tabular-nums }
-.vapor progress { width: 100%; height: 0.5rem; --primary: white }
-.vapor.spent { color: #ff9d8f }
+.vapor progress { width: 100%; height: 0.5rem; overflow: hidden; border: 0; border-radius: 1rem; background: var(--muted); appearance: none }
+.vapor progress::-webkit-progress-bar { height: 100%; background: var(--muted) }
+.vapor progress::-webkit-progress-value { border-radius: 1rem; background: white }
+.vapor progress::-moz-progress-bar { border-radius: 1rem; background: white }
+.vapor.spent { color: var(--stray) }
 
 .tools { display: flex; align-items: center; gap: 0.25rem; margin: 0; padding: 0; border: 0 }
 
@@ -70,24 +85,36 @@ button.go { min-width: 11rem; min-height: 2.6rem }
 .clock input { flex: 1; min-width: 0; height: 1.25rem; min-height: 0; accent-color: var(--gold) }
 .clock .arrival { color: var(--gold) }
 
-.verdict {
-  position: absolute;
-  inset: 0.75rem 0 auto;
-  width: fit-content;
-  margin-inline: auto;
-  padding: 0.5rem 1.25rem;
-  border-radius: var(--radius);
-  background: rgb(16 20 46 / 0.78);
-  text-align: center;
-  pointer-events: none;
-}
-
-.remark { font: italic 1.2rem var(--font-heading) }
-.remark .stars { margin-inline-end: 0.6rem; font-style: normal }
-.sum { font-size: 1rem }
-.sum strong { font-size: 1.3em }
-.covered { color: var(--gold) }
-.strays { color: #ff9d8f }
-
 .stars { color: rgb(255 255 255 / 0.22); white-space: nowrap }
 .stars .earned { color: var(--gold) }
+[role=tab] .stars { font-size: 0.75rem }
+
+aside { display: grid; grid-template-columns: minmax(0, 1fr); gap: 0.6rem }
+aside section { display: grid; gap: 0.55rem; padding: 0.8rem 0.9rem; border-radius: var(--radius); background: var(--panel) }
+aside :is(p, ul, ol, h2, h3) { margin: 0; padding: 0; list-style: none }
+aside li { margin: 0 }
+aside p { color: var(--soft) }
+aside h2 { font-size: 1.45rem; font-weight: 500 }
+aside h2 em { color: var(--gold); font-style: normal; letter-spacing: 0.06em }
+aside h3 { font-size: 1.1rem; font-weight: 500 }
+
+.briefing, .verdict { min-height: 12.5rem; align-content: space-between }
+.goals { display: flex; justify-content: space-between }
+
+.verdict { align-content: center; text-align: center }
+.verdict .stars { font-size: 2rem; line-height: 1 }
+.verdict .remark { color: white; font: italic 1.2rem var(--font-heading) }
+.sum strong { color: white; font-size: 1.35em }
+.covered { color: var(--gold) }
+.strays { color: var(--stray) }
+
+aside .ghosts { grid-template-columns: auto 1fr; align-items: center }
+.ghosts ol { display: flex; justify-content: end; gap: 0.25rem }
+.ghosts ol li { min-width: 2rem; padding: 0.1rem 0.3rem; border-radius: 1rem; background: var(--muted); color: var(--soft); text-align: center }
+.ghosts ol li:first-child { color: white; font-weight: 600 }
+
+.legend { display: flex; grid-column: 1 / -1; justify-content: space-between; color: var(--soft); font-size: 0.8rem }
+.legend li::before { content: ""; display: inline-block; width: 0.6rem; height: 0.6rem; margin-inline-end: 0.3rem; border-radius: 50% }
+.legend .hit::before { background: #8dffc9 }
+.legend .stray::before { box-shadow: inset 0 0 0 1.5px var(--stray) }
+.legend .mist::before { background: rgb(255 255 255 / 0.3) }

@@ -1,32 +1,37 @@
 // Welcome, Written in Wind. The rules are in rules/, what changes is in state/, the markup is in
 // views/, and what goes on a canvas is in paint/.
 import widgets/tabs
-import ./rules/weather { Weather }
 import ./state/game
+import ./views/briefing { Briefing }
 import ./views/clock { Clock }
+import ./views/ghost_list { GhostList }
+import ./views/sky_tabs { SkyTabs }
 import ./views/stage { Stage }
 import ./views/toolbar { Toolbar }
+import ./views/verdict { Verdict }
 
 view Page() {
   <div class="page dark">
     <header>
       <h1>"Welcome, " <em>"Written in Wind"</em></h1>
     </header>
-    <tabs.Tabs
-      id="skies"
-      aria-label="Skies"
-      items={Weather.all}
-      selected={game.puzzle.weather}
-      on.select={game.open(value.puzzle())}
-    >
-      view label(weather) { <span class="name">{weather.title}</span> }
-    </tabs.Tabs>
-    <main>
-      <tabs.Panel id="skies">
-        <div class="play">
-          <div class="easel"><Stage/><Clock/><Toolbar/></div>
-        </div>
-      </tabs.Panel>
-    </main>
+    <SkyTabs/>
+    <main><tabs.Panel id="skies"><Play/></tabs.Panel></main>
+  </div>
+}
+
+view Play() {
+  <div class="play">
+    <div class="easel"><Stage/><Clock/><Toolbar/></div>
+    <aside>
+      <div aria-live="polite">
+        if game.phase is :landed(launch) {
+          <Verdict attempt={launch.attempt}/>
+        } else {
+          <Briefing/>
+        }
+      </div>
+      <GhostList/>
+    </aside>
   </div>
 }

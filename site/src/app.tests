@@ -1,5 +1,5 @@
-import test_tabs { role }
-import ./player { color, is_gold, open_game }
+import test_tabs
+import ./player { color, is_gold, open_game, open_sky }
 
 with test_tabs
 
@@ -8,6 +8,6 @@ test "each sky shows its own greeting in dots" {
 
   // These are the top left corners of the H in HI, and of the H in HEY.
   expect is_gold(color(tab, 554.4, 175.0)) and not is_gold(color(tab, 418.4, 200.0))
-  tab.click(role(:tab, "Crosswind"))
+  open_sky(tab, "Crosswind")
   expect is_gold(color(tab, 418.4, 200.0)) and not is_gold(color(tab, 554.4, 175.0))
 }

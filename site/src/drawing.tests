@@ -1,5 +1,5 @@
-import test_tabs { role }
-import ./player { canvas, color, draw, is_cloud, move_to, on_screen, open_game, vapor }
+import test_tabs
+import ./player { canvas, color, draw, is_cloud, move_to, on_screen, open_game, open_sky, vapor }
 
 with test_tabs
 
@@ -63,8 +63,8 @@ test "a second finger doesn't disturb a stroke, and a canceled touch leaves noth
 test "each sky keeps its own drawing, and Undo doesn't reach into another" {
   tab = open_game()
   draw(tab, [(100, 100), (202, 100)])
-  tab.click(role(:tab, "Crosswind"))
+  open_sky(tab, "Crosswind")
   expect vapor(tab) == "Vapor 200 of 200" and tab.is_disabled("Undo")
-  tab.click(role(:tab, "First Light"))
+  open_sky(tab, "First Light")
   expect vapor(tab) == "Vapor 119 of 130"
 }

@@ -1,6 +1,6 @@
-import test_tabs { TestColor, css, role, wait }
+import test_tabs { TestColor, css, wait }
 import ./player { blow, color, draw, draw_hi, draw_stem, draw_strays, is_cloud, is_coral }
-import ./player { open_game, sum, vapor }
+import ./player { open_game, open_sky, sum, vapor }
 
 with test_tabs
 
@@ -27,6 +27,8 @@ test "a well drawn greeting gets full marks" {
   blow(tab)
   expect sum(tab) == "41 of 41 dots − 0 stray puffs = 41"
   expect tab.attribute(css(".verdict .stars"), "aria-label") == "3 of 3 stars"
+  tab.click("On to Crosswind")
+  expect tab.texts(css("h2")) == ["Write HEY"]
 }
 
 test "the same drawing scores the same, at any frame rate and after a spell in the background" {
@@ -83,7 +85,7 @@ test "leaving in mid-flight calls the flight off" {
   draw_strays(tab)
   tab.click("Let the wind blow")
   wait(1s)
-  tab.click(role(:tab, "Thermal"))
+  open_sky(tab, "Thermal")
   wait(4s)
   expect sum(tab) == "" and tab.is_visible("Tick 0")
   expect tab.is_visible("Balloon arrives at tick 120")

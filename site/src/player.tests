@@ -65,3 +65,5 @@ pub fn blow(tab: BrowserTab) {
 }
 
 pub fn sum(tab: BrowserTab) -> Text { tab.texts(css(".verdict .sum")).join("") }
+
+pub fn open_sky(tab: BrowserTab, title: Str) { tab.click(css("[role=tab] .name", text: title)) }

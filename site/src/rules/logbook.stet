@@ -14,7 +14,7 @@ pub type Logbook {
   pub readonly flights: u32 = 0,
 }
 
-Logbook is Json
+pub Logbook is Json
 
 pub fn Logbook.new() -> Logbook { Logbook {} }
 

@@ -10,7 +10,7 @@ type Down = Int where 0 <= it <= height
 
 // A whole pixel of the sky. Drawings are kept as these, so they're saved and shared exactly.
 pub data Spot { x: Across, y: Down }
-Spot is Json
+pub Spot is Json
 
 pub fn Spot.at(x: Int, y: Int) -> Spot? { Spot { x: try Across.of(x), y: try Down.of(y) } }
 

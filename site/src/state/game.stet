@@ -1,5 +1,6 @@
 // The puzzle that's being played, and the flight of the player's drawing through it.
 import ./easel
+import ./journal
 import ../rules/attempt { Attempt, fly }
 import ../rules/draft { Draft }
 import ../rules/flight { Flight }
@@ -23,6 +24,9 @@ pub var tick = 0.0
 var shelved = Map<Text, Draft>()
 
 pub live arrival = @puzzle.level.forecast.arrival
+pub live logbook = journal.logbook_of(@puzzle)
+pub live ghosts = @logbook.recent.filter_map(puffs => fly(@puzzle.level, puffs))
+
 pub live is_drawing = @phase is :drawing
 pub live is_flying = @phase is :flying(_)
 pub live has_landed = @phase is :landed(_)
@@ -60,6 +64,7 @@ task blow {
 
 fn land() {
   :flying(launch) = @phase else return
+  journal.record(@puzzle, launch.attempt.puffs)
   @phase = :landed(launch)
 }
 

@@ -1,11 +1,11 @@
 // The sky that the player draws in.
 import browser
-import ./verdict { Verdict }
 import ../paint/balloon
 import ../paint/brush { Brush }
 import ../paint/clouds
 import ../paint/currents
 import ../paint/folk { Mood }
+import ../paint/ghosts
 import ../paint/marks
 import ../paint/scenery
 import ../rules/sky
@@ -20,29 +20,22 @@ live mood: Mood = match game.phase {
 }
 
 pub view Stage() {
-  <div class="stage">
-    <canvas
-      id="sky"
-      class.drawing={game.is_drawing}
-      width="1000"
-      height="600"
-      role="img"
-      aria-label="The sky, with {game.puzzle.level.greeting} in dots"
-      on.mount={await animate(element)}
-      on.pointerdown={
-        if event.button == 0 and game.is_drawing { easel.press(event.id, position(event)) }
-      }
-      on.pointermove={easel.move_to(event.id, position(event))}
-      on.pointerup={easel.lift(event.id)}
-      on.pointercancel={easel.abandon(event.id)}
-      on.pointerleave={easel.leave()}
-    ></canvas>
-    <div role="status">
-      if game.phase is :landed(launch) {
-        <Verdict attempt={launch.attempt} dots={game.puzzle.level.dots.size}/>
-      }
-    </div>
-  </div>
+  <canvas
+    id="sky"
+    class.drawing={game.is_drawing}
+    width="1000"
+    height="600"
+    role="img"
+    aria-label="The sky, with {game.puzzle.level.greeting} in dots"
+    on.mount={await animate(element)}
+    on.pointerdown={
+      if event.button == 0 and game.is_drawing { easel.press(event.id, position(event)) }
+    }
+    on.pointermove={easel.move_to(event.id, position(event))}
+    on.pointerup={easel.lift(event.id)}
+    on.pointercancel={easel.abandon(event.id)}
+    on.pointerleave={easel.leave()}
+  ></canvas>
 }
 
 // The event gives pixels on the screen, and the sky may be shown at any size.
@@ -64,6 +57,7 @@ fn paint(brush: Brush, seconds: F64) {
   balloon.paint(brush, game.tick / F64(game.arrival), seconds, is_waving: @mood == :delighted)
   scenery.cloud_bank(brush, weather, seconds)
   folk.paint(brush, weather, @mood, seconds)
+  ghosts.paint(brush, game.ghosts)
   match game.phase {
     :drawing => paint_drawing(brush)
     :flying(launch) => paint_flight(brush, launch)

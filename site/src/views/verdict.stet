@@ -1,6 +1,9 @@
 // What an attempt scored, and what the visitors made of it.
+import icons { Icon }
 import ../rules/attempt { Attempt }
 import ../rules/score { max_stars }
+import ../rules/weather { Weather }
+import ../state/game
 
 table remark(stars: Size) -> Str {
   0    => "“What a curious cloud.”"
@@ -9,19 +12,23 @@ table remark(stars: Size) -> Str {
   else => "“They wrote it just for us!”"
 }
 
-pub view Verdict(attempt: Attempt, dots: Size) {
-  earned = attempt.score
-
-  <div class="verdict">
-    <p class="remark"><Stars count={attempt.stars}/>{remark(attempt.stars)}</p>
+pub view Verdict(attempt: Attempt) {
+  <section class="verdict">
+    <Stars count={attempt.stars}/>
+    <p class="remark">{remark(attempt.stars)}</p>
     <p class="sum">
-      <span class="covered">"{earned.covered} of {dots} dots"</span>
+      <span class="covered">"{attempt.score.covered} of {game.puzzle.level.dots.size} dots"</span>
       " − "
-      <span class="strays">{earned.strays.with_noun("stray puff", "stray puffs")}</span>
+      <span class="strays">{attempt.score.strays.with_noun("stray puff", "stray puffs")}</span>
       " = "
-      <strong>{earned.points()}</strong>
+      <strong>{attempt.points()}</strong>
     </p>
-  </div>
+    if attempt.stars > 0 and Weather.all.get(Int(game.puzzle.weather) + 1) is some(next) {
+      <button on.click={game.open(next.puzzle())}>
+        "On to {next.title}"<Icon name={icons.arrow_right}/>
+      </button>
+    }
+  </section>
 }
 
 pub view Stars(count: Size) {

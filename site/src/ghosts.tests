@@ -1,0 +1,73 @@
+import test_tabs { BrowserTab, TestColor, css, wait }
+import ./player { blow, color, draw_hi, draw_stem, draw_strays, open_game, open_sky }
+
+with test_tabs
+
+fn ghosts(tab: BrowserTab) -> List<Text> { tab.texts(css(".ghosts ol li")) }
+
+fn first_sky_stars(tab: BrowserTab) -> Text? {
+  tab.attribute(css("[role=tab]:first-child .stars"), "aria-label")
+}
+
+fn is_mint(seen: TestColor) -> Bool { seen.g > seen.r + 30 and seen.g > 170 }
+
+test "ghosts show where earlier attempts began and ended, in their own sky only" {
+  tab = open_game()
+  clear_sky = color(tab, 406.0, 52.0)
+  draw_stem(tab)
+  draw_strays(tab)
+  blow(tab)
+  tab.click("Try again")
+  expect is_mint(color(tab, 236.0, 189.0)) and not is_mint(color(tab, 100.0, 60.0))
+  expect color(tab, 102.7, 60.0).r > 150 and color(tab, 406.0, 52.0).r > clear_sky.r + 15
+
+  draw_strays(tab)
+  blow(tab)
+  expect ghosts(tab) == ["-3", "7"] and is_mint(color(tab, 236.0, 189.0))
+  open_sky(tab, "Thermal")
+  expect ghosts(tab).is_empty() and not is_mint(color(tab, 236.0, 189.0))
+}
+
+test "stars go by the best attempt, and outlast a reload along with the ghosts" {
+  tab = open_game()
+  expect tab.texts(css(".goals li")) == ["★★★ 15", "★★★ 27", "★★★ 37"]
+  expect first_sky_stars(tab) == "0 of 3 stars"
+  draw_hi(tab)
+  blow(tab)
+  tab.click("Try again")
+  draw_strays(tab)
+  blow(tab)
+  tab.reload()
+  expect first_sky_stars(tab) == "3 of 3 stars" and ghosts(tab) == ["-3", "41"]
+}
+
+test "a flight that's called off leaves no ghost" {
+  tab = open_game()
+  draw_strays(tab)
+  tab.click("Let the wind blow")
+  wait(1s)
+  open_sky(tab, "Thermal")
+  wait(4s)
+  expect ghosts(tab).is_empty()
+  open_sky(tab, "First Light")
+  expect ghosts(tab).is_empty()
+}
+
+test "two windows add to the same logbook" {
+  (one, other) = (open_game(), open_game())
+  draw_stem(one)
+  draw_strays(other)
+  one.click("Let the wind blow")
+  wait(1s)
+  blow(other)
+  expect ghosts(one) == ["-3", "10"] and ghosts(other) == ["-3", "10"]
+}
+
+test "the game goes on if what was saved is damaged" {
+  tab = open_game()
+  tab.store(:local, "written-in-wind", `{"logbooks":{"dawn:HI":{"best":[{"x":-4,"y":9}]}}}`)
+  tab.reload()
+  draw_stem(tab)
+  blow(tab)
+  expect ghosts(tab) == ["10"]
+}
