@@ -94,11 +94,11 @@ aside section { display: grid; gap: 0.55rem; padding: 0.8rem 0.9rem; border-radi
 aside :is(p, ul, ol, h2, h3) { margin: 0; padding: 0; list-style: none }
 aside li { margin: 0 }
 aside p { color: var(--soft) }
-aside h2 { font-size: 1.45rem; font-weight: 500 }
+aside h2 { font: 1.5rem var(--font-heading) }
 aside h2 em { color: var(--gold); font-style: normal; letter-spacing: 0.06em }
-aside h3 { font-size: 1.1rem; font-weight: 500 }
+aside h3 { font: 1.15rem var(--font-heading) }
 
-.briefing, .verdict { min-height: 12.5rem; align-content: space-between }
+.briefing, .verdict { min-height: 14rem; align-content: space-between }
 .goals { display: flex; justify-content: space-between }
 
 .verdict { align-content: center; text-align: center }

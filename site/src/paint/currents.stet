@@ -17,7 +17,7 @@ const arrow_gap = 170.0
 
 pub fn paint(brush: Brush, weather: Weather, seconds: F64) {
   lines = lines_by_weather[Int(weather)]
-  brush.lines(lines, 1.0, "rgb(255 255 255 / 0.13)")
+  brush.lines(lines, 1.0, "rgb(255 255 255 / 0.17)")
 
   var heads = List<List<Vector>>(), moving = List<List<Vector>>()
   traveled = seconds * F64(ticks_per_second) / F64(ticks_per_point)
@@ -26,8 +26,8 @@ pub fn paint(brush: Brush, weather: Weather, seconds: F64) {
     moving.append(wisps(line, traveled + scatter(i + 40) * F64(wisp_gap)))
   }
 
-  brush.lines(heads, 1.4, "rgb(255 255 255 / 0.42)")
-  brush.lines(moving, 1.8, "rgb(255 255 255 / 0.26)")
+  brush.lines(heads, 1.4, "rgb(255 255 255 / 0.5)")
+  brush.lines(moving, 1.8, "rgb(255 255 255 / 0.32)")
 }
 
 fn arrows(line: [Vector], head_start: F64) -> List<List<Vector>> {

@@ -1,8 +1,10 @@
 // What's painted to help the player, and is left out of the finished animation.
+import browser
 import math { tau }
 import ./brush { Brush }
 import ./palette { coral, gold }
 import ../rules/draft
+import ../rules/level { Trace }
 import ../rules/score
 import ../rules/vector { Vector }
 
@@ -36,3 +38,11 @@ fn sparkle(center: Vector) -> List<Vector> {
 }
 
 pub fn strays(brush: Brush, centers: [Vector]) { brush.discs(centers, 3.2, coral) }
+
+pub fn hints(brush: Brush, traces: [Trace]) {
+  strokes = traces.flat_map(trace => trace.strokes)
+  brush.lines(strokes, 16.0, "rgb(255 255 255 / 0.22)")
+  brush.context.set_line_dash([5, 7])
+  brush.stroke(2.0, "rgb(255 255 255 / 0.85)")
+  brush.context.set_line_dash(List<F64>())
+}

@@ -1,11 +1,13 @@
 // What there is to know about a sky before drawing in it.
+import icons { Icon }
 import ./verdict { Stars }
 import ../rules/score
 import ../rules/weather { Weather }
 import ../state/game
+import ../state/hints
 
 table advice(weather: Weather) -> Str {
-  :dawn      => "Draw upwind of the gold dots, so that your cloud is on them when the balloon arrives."
+  :dawn      => "Trace the dashes, and the wind will carry them to the gold dots. Find the rest with the feather, which shows where a puff will land."
   :morning   => "The air runs faster the higher you go. Lean your letters back into it."
   :noon      => "Warm air is rising in the middle. Whatever crosses it has to start low."
   :afternoon => "One great eddy gives the sky a quarter turn. Try tilting your head."
@@ -16,15 +18,32 @@ table advice(weather: Weather) -> Str {
 }
 
 pub view Briefing() {
-  level = game.puzzle.level
+  (weather, level) = (game.puzzle.weather, game.puzzle.level)
 
   <section class="briefing">
     <h2>"Write " <em>{level.greeting}</em></h2>
-    <p>{advice(game.puzzle.weather)}</p>
+    <p>{advice(weather)}</p>
+    if weather.sight < 100 {
+      <p>"Here the feather shows only {weather.sight}% of the flight."</p>
+    }
     <ul class="goals" aria-label="Points for each star">
       for i, points in score.star_points(level.dots.size) key i {
         <li><Stars count={i + 1}/>" {points}"</li>
       }
     </ul>
+    <HintButton/>
   </section>
+}
+
+view HintButton() {
+  <button disabled={not hints.can_ask or not game.is_drawing} on.click={hints.ask()}>
+    <Icon name={icons.lightbulb}/>
+    if hints.are_all_shown {
+      "Every letter is shown"
+    } else if hints.can_ask {
+      "Show where a letter starts"
+    } else {
+      "Your next flight earns a hint"
+    }
+  </button>
 }

@@ -4,6 +4,7 @@ import ../paint/balloon
 import ../paint/brush { Brush }
 import ../paint/clouds
 import ../paint/currents
+import ../paint/feather
 import ../paint/folk { Mood }
 import ../paint/ghosts
 import ../paint/marks
@@ -12,6 +13,7 @@ import ../rules/sky
 import ../rules/vector { Vector }
 import ../state/easel
 import ../state/game
+import ../state/hints
 
 live mood: Mood = match game.phase {
   :drawing => :hopeful
@@ -57,7 +59,6 @@ fn paint(brush: Brush, seconds: F64) {
   balloon.paint(brush, game.tick / F64(game.arrival), seconds, is_waving: @mood == :delighted)
   scenery.cloud_bank(brush, weather, seconds)
   folk.paint(brush, weather, @mood, seconds)
-  ghosts.paint(brush, game.ghosts)
   match game.phase {
     :drawing => paint_drawing(brush)
     :flying(launch) => paint_flight(brush, launch)
@@ -66,18 +67,28 @@ fn paint(brush: Brush, seconds: F64) {
 }
 
 fn paint_drawing(brush: Brush) {
+  marks.hints(brush, hints.shown)
   clouds.trail(brush, game.puzzle.weather, easel.draft.puffs.map(puff => puff.point()), 0.0)
+
+  // Ghosts go on top here, so that a drawing that's being touched up shows which puffs strayed.
+  ghosts.paint(brush, game.ghosts)
   marks.dots(brush, game.puzzle.level.dots)
-  if easel.tool == :eraser and easel.pointer is some(at) { marks.eraser(brush, at) }
+  at = easel.pointer else return
+  match easel.tool {
+    :pen => feather.paint(brush, game.puzzle, at)
+    :eraser => marks.eraser(brush, at)
+  }
 }
 
 fn paint_flight(brush: Brush, launch: game.Launch) {
+  ghosts.paint(brush, game.ghosts)
   clouds.trail(brush, game.puzzle.weather, launch.flight.puffs_at(game.tick), game.tick)
   marks.dots(brush, game.puzzle.level.dots)
 }
 
 fn paint_result(brush: Brush, launch: game.Launch) {
   puffs = launch.flight.puffs_at(game.tick)
+  ghosts.paint(brush, game.ghosts)
   clouds.trail(brush, game.puzzle.weather, puffs, game.tick)
   marks.judged_dots(brush, game.puzzle.level.dots, launch.attempt.landings)
   marks.strays(brush, launch.attempt.strays_among(puffs))

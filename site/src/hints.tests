@@ -1,0 +1,44 @@
+import test_tabs { BrowserTab, css }
+import ./player { blow, color, draw_strays, is_gold, move_to, open_game, open_sky }
+
+with test_tabs
+
+// Whether a hint's pale band passes through a point. It's redder than the sky just beside it.
+fn is_hinted(tab: BrowserTab, x: F64, y: F64) -> Bool {
+  color(tab, x + 5.0, y).r > color(tab, x + 16.0, y + 16.0).r + 20
+}
+
+test "the feather lands where a puff would, and its ring is gold if that's on a dot" {
+  tab = open_game()
+
+  // From here a puff reaches the top left dot, which is at 554, 175.
+  move_to(tab, 236, 189)
+  expect is_gold(color(tab, 536.4, 175.0))
+  move_to(tab, 100, 60)
+  expect not is_gold(color(tab, 536.4, 175.0))
+  expect color(tab, 382.0, 48.0).b > 200 and color(tab, 400.0, 45.0).r > 230
+}
+
+test "the first sky gives one letter away, and a flight earns the next" {
+  tab = open_game()
+  expect is_hinted(tab, 208.0, 251.0) and not is_hinted(tab, 412.0, 234.0)
+  expect tab.is_disabled("Your next flight earns a hint")
+  draw_strays(tab)
+  blow(tab)
+  tab.click("Try again")
+  tab.click("Show where a letter starts")
+  expect is_hinted(tab, 412.0, 234.0) and tab.is_disabled("Every letter is shown")
+}
+
+test "a hint is earned in its own sky, one for each flight" {
+  tab = open_game()
+  open_sky(tab, "Crosswind")
+  draw_strays(tab)
+  blow(tab)
+  tab.click("Try again")
+  tab.click("Show where a letter starts")
+  expect tab.is_disabled("Your next flight earns a hint")
+  open_sky(tab, "Two Sisters")
+  expect tab.is_disabled("Your next flight earns a hint")
+  expect tab.has_text(css(".briefing"), "Here the feather shows only 80% of the flight.")
+}
