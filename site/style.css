@@ -118,3 +118,22 @@ aside .ghosts { grid-template-columns: auto 1fr; align-items: center }
 .legend .hit::before { background: #8dffc9 }
 .legend .stray::before { box-shadow: inset 0 0 0 1.5px var(--stray) }
 .legend .mist::before { background: rgb(255 255 255 / 0.3) }
+
+.best h3 { display: flex; justify-content: space-between }
+.best > canvas { border-radius: 8px }
+.actions { display: flex; gap: 0.4rem }
+.actions > button { flex: 1; padding-inline: 0.4rem }
+
+aside .nothing-yet {
+  display: grid;
+  place-items: center;
+  aspect-ratio: 5 / 3;
+  padding: 1.5rem;
+  border: 1px dashed var(--border);
+  border-radius: 8px;
+  text-align: center;
+}
+
+dialog.show { width: min(96vw, (100dvh - 8.5rem) * 5 / 3); max-width: none; padding: 0.75rem; gap: 0.75rem }
+dialog.show footer { display: flex; flex-flow: row wrap; align-items: center; gap: 0.5rem; margin: 0 }
+dialog.show h2 { margin: 0 auto 0 0.25rem; font: italic 1.35rem var(--font-heading) }

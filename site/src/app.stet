@@ -2,6 +2,7 @@
 // views/, and what goes on a canvas is in paint/.
 import widgets/tabs
 import ./state/game
+import ./views/best { Best }
 import ./views/briefing { Briefing }
 import ./views/clock { Clock }
 import ./views/ghost_list { GhostList }
@@ -31,6 +32,7 @@ view Play() {
           <Briefing/>
         }
       </div>
+      <Best/>
       <GhostList/>
     </aside>
   </div>

@@ -2,6 +2,7 @@
 import extra/undo
 import ../rules/draft { Draft }
 import ../rules/pen { Pen }
+import ../rules/sky { Spot }
 import ../rules/vector { Vector }
 import ../rules/weather { Weather }
 
@@ -70,9 +71,15 @@ pub fn undo_stroke() {
   @history.undo(edit @draft)
 }
 
-pub fn clear() {
+pub fn clear() { redraw([]) }
+
+// Replaces the whole drawing, as one step that can be undone.
+pub fn redraw(puffs: [Spot]) {
   finish_stroke()
-  @history.change(edit @draft, it => it = Draft(it.vapor))
+  @history.change(edit @draft, it => {
+    it = Draft(it.vapor)
+    it.draw(puffs.map(puff => puff.point()))
+  })
 }
 
 // Puts another draft on the easel, and returns the one that was there.

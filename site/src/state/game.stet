@@ -25,6 +25,7 @@ var shelved = Map<Text, Draft>()
 
 pub live arrival = @puzzle.level.forecast.arrival
 pub live logbook = journal.logbook_of(@puzzle)
+pub live best = fly(@puzzle.level, @logbook.best)
 pub live ghosts = @logbook.recent.filter_map(puffs => fly(@puzzle.level, puffs))
 
 pub live is_drawing = @phase is :drawing
@@ -82,4 +83,10 @@ pub fn start_afresh() {
   back_to_drawing()
   easel.clear()
   easel.choose(:pen)
+}
+
+pub fn return_to_best() {
+  puffs = @best?.puffs else return
+  back_to_drawing()
+  easel.redraw(puffs)
 }

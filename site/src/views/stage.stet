@@ -14,6 +14,7 @@ import ../rules/vector { Vector }
 import ../state/easel
 import ../state/game
 import ../state/hints
+import ../state/motion
 
 live mood: Mood = match game.phase {
   :drawing => :hopeful
@@ -48,7 +49,7 @@ fn position(event: PointerEvent) -> Vector {
 fn animate(canvas: HTMLCanvasElement) {
   loop {
     now = await Window.next_frame()
-    if Brush.for_canvas(canvas) is some(brush) { paint(brush, now / 1000.0) }
+    if Brush.for_canvas(canvas) is some(brush) { paint(brush, motion.idle_seconds(now)) }
   }
 }
 

@@ -1,0 +1,52 @@
+import test_tabs { BrowserTab, css, wait }
+import ./player { blow, color, draw_stem, draw_strays, is_cloud, open_game, open_sky, vapor }
+
+with test_tabs
+
+const show = css("dialog canvas")
+
+fn best(tab: BrowserTab) -> List<Text> { tab.texts(css(".best .points")) }
+
+// Flies the stem of the H, and then something worse.
+fn fly_twice(tab: BrowserTab) {
+  draw_stem(tab)
+  blow(tab)
+  tab.click("Try again")
+  draw_strays(tab)
+  blow(tab)
+}
+
+test "the best attempt loops, and not the latest" {
+  tab = open_game()
+  expect tab.is_visible("Like this") and best(tab).is_empty()
+  fly_twice(tab)
+  expect best(tab) == ["Your best: 10 of 41"]
+
+  // A loop takes 8.4 seconds, and is held from 4.4 to 6.9. Each look takes a quarter of a second.
+  tab.click("Watch")
+  wait(4750ms)
+  expect is_cloud(color(tab, 554.0, 203.0, on: show))
+  expect not is_cloud(color(tab, 410.0, 46.0, on: show))
+  wait(3750ms)
+  expect is_cloud(color(tab, 236.0, 188.0, on: show))
+  expect not is_cloud(color(tab, 554.0, 203.0, on: show))
+  tab.click("Close")
+  open_sky(tab, "Thermal")
+  expect tab.is_visible("Your best attempt at this greeting will loop here.")
+}
+
+test "Improve puts the best drawing back on the easel, and Undo takes it off" {
+  tab = open_game()
+  fly_twice(tab)
+  tab.click("Improve")
+  expect vapor(tab) == "Vapor 107 of 130" and tab.is_visible("Tick 0")
+  tab.click("Undo")
+  expect vapor(tab) == "Vapor 127 of 130"
+}
+
+test "for someone who prefers less motion, the small loop holds still at the greeting" {
+  tab = open_game()
+  tab.set_reduced_motion(true)
+  wait(500ms)
+  expect is_cloud(color(tab, 554.0, 203.0, on: css(".best canvas")))
+}

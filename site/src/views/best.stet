@@ -1,0 +1,53 @@
+// The best result so far, which loops beside the sky and can be watched at full size.
+import icons { Icon }
+import widgets/dialog
+import ./sky_loop { SkyLoop }
+import ./verdict { Stars }
+import ../rules/attempt { Attempt, fly }
+import ../state/game
+
+pub view Best() {
+  // Until there's a best in the first sky, its loop shows what the player is aiming for.
+  live example = if game.puzzle.weather == :dawn {
+    fly(game.puzzle.level, game.puzzle.level.answer)
+  } else {
+    none
+  }
+
+  <section class="best">
+    if game.best is some(best) {
+      <Result best={best}/>
+    } else if @example is some(example) {
+      <h3>"Like this"</h3>
+      <SkyLoop puzzle={game.puzzle} attempt={example}/>
+    } else {
+      <h3>"Your best"</h3>
+      <p class="nothing-yet">"Your best attempt at this greeting will loop here."</p>
+    }
+  </section>
+}
+
+view Result(best: Attempt) {
+  var is_watching = false
+
+  <h3>
+    <span class="points">"Your best: {best.points()} of {game.puzzle.level.dots.size}"</span>
+    <Stars count={best.stars}/>
+  </h3>
+  <SkyLoop puzzle={game.puzzle} attempt={best}/>
+  <div class="actions">
+    <button on.click={@is_watching = true}><Icon name={icons.expand}/>"Watch"</button>
+    <button disabled={game.is_flying} on.click={game.return_to_best()}>
+      <Icon name={icons.pencil}/>"Improve"
+    </button>
+  </div>
+  if @is_watching {
+    <dialog.Dialog class="show" aria-label="Your best" on.close={@is_watching = false}>
+      <SkyLoop puzzle={game.puzzle} attempt={best} was_asked_for={true}/>
+      <footer>
+        <h2>"{game.puzzle.level.greeting}, written in wind"</h2>
+        <button on.click={@is_watching = false}>"Close"</button>
+      </footer>
+    </dialog.Dialog>
+  }
+}
