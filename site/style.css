@@ -99,6 +99,7 @@ aside h2 em { color: var(--gold); font-style: normal; letter-spacing: 0.06em }
 aside h3 { font: 1.15rem var(--font-heading) }
 
 .briefing, .verdict { min-height: 14rem; align-content: space-between }
+.briefing header { display: flex; flex-wrap: wrap; align-items: baseline; justify-content: space-between }
 .goals { display: flex; justify-content: space-between }
 
 .verdict { align-content: center; text-align: center }
@@ -137,3 +138,11 @@ aside .nothing-yet {
 dialog.show { width: min(96vw, (100dvh - 8.5rem) * 5 / 3); max-width: none; padding: 0.75rem; gap: 0.75rem }
 dialog.show footer { display: flex; flex-flow: row wrap; align-items: center; gap: 0.5rem; margin: 0 }
 dialog.show h2 { margin: 0 auto 0 0.25rem; font: italic 1.35rem var(--font-heading) }
+
+dialog.own { width: min(96vw, 32rem) }
+dialog.own input { font-size: 1.2rem; letter-spacing: 0.08em; text-transform: uppercase }
+dialog.own ul { margin: 0; padding: 0; list-style: none }
+dialog.own li { display: flex; align-items: center; gap: 0.75rem; min-height: 2.5rem; margin: 0; border-top: 1px solid var(--border) }
+dialog.own li strong { flex: 0 0 6rem; font-weight: 500 }
+.finding { flex: 1 }
+.finding.refused { color: var(--soft); font-style: italic }

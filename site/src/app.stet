@@ -6,6 +6,7 @@ import ./views/best { Best }
 import ./views/briefing { Briefing }
 import ./views/clock { Clock }
 import ./views/ghost_list { GhostList }
+import ./views/own_greeting { OwnGreeting }
 import ./views/sky_tabs { SkyTabs }
 import ./views/stage { Stage }
 import ./views/toolbar { Toolbar }
@@ -15,6 +16,7 @@ view Page() {
   <div class="page dark">
     <header>
       <h1>"Welcome, " <em>"Written in Wind"</em></h1>
+      <OwnGreeting/>
     </header>
     <SkyTabs/>
     <main><tabs.Panel id="skies"><Play/></tabs.Panel></main>

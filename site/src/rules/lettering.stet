@@ -17,6 +17,9 @@ pub data Letter { strokes: List<Stroke> }
 
 pub type Misprint = blank | unknown_letter(Char) | too_long
 
+// What someone typed, in capitals and with single spaces.
+pub fn tidy(typed: Str) -> Text { typed.upper_ascii().words().list().join(" ") }
+
 // The letters that show, so without the spaces.
 pub fn lay_out(greeting: Str, banner: Banner) -> List<Letter> {
   glyphs = spell(greeting)

@@ -33,3 +33,5 @@ test "a greeting that can't be lettered says why" {
   expect lay_out("HÉ", banner) fails Misprint.unknown_letter('É')
   expect lay_out("GOOD MORNING", banner) fails Misprint.too_long
 }
+
+expect tidy("  hi   Mum! ") == "HI MUM!"

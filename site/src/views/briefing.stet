@@ -21,7 +21,12 @@ pub view Briefing() {
   (weather, level) = (game.puzzle.weather, game.puzzle.level)
 
   <section class="briefing">
-    <h2>"Write " <em>{level.greeting}</em></h2>
+    <header>
+      <h2>"Write " <em>{level.greeting}</em></h2>
+      if level.greeting != weather.greeting {
+        <button class="link" on.click={game.open(weather.puzzle())}>"Back to {weather.greeting}"</button>
+      }
+    </header>
     <p>{advice(weather)}</p>
     if weather.sight < 100 {
       <p>"Here the feather shows only {weather.sight}% of the flight."</p>

@@ -1,0 +1,45 @@
+import test_tabs { BrowserTab, css, wait }
+import ./player { open_game, vapor }
+
+with test_tabs
+
+fn findings(tab: BrowserTab, typed: Str) -> List<Text> {
+  tab.type("A name or a short greeting", typed)
+  wait(1s)
+  tab.texts(css(".finding"))
+}
+
+test "a greeting can only be played in a sky that it fits" {
+  tab = open_game()
+  tab.click("Write your own")
+  expect findings(tab, "anna")[0] == "Needs 152 vapor, and there’s only 130"
+  expect tab.count(css("dialog li button")) == 6 and not tab.is_visible("Play in First Light")
+
+  found = findings(tab, " Sophie ")
+  expect found[0] == "Too long for this sky" and found[2] == "Needs 185 of 230 vapor"
+  expect found[5] == "It would have to start outside the sky"
+  tab.click("Play in Thermal")
+  expect tab.texts(css("h2")) == ["Write SOPHIE"] and vapor(tab) == "Vapor 230 of 230"
+
+  tab.click("Back to HELLO")
+  expect tab.texts(css("h2")) == ["Write HELLO"]
+}
+
+test "nothing can be played without words, or with a letter that can't be written" {
+  tab = open_game()
+  tab.click("Write your own")
+  expect findings(tab, "  ") == List.filled(8, "Waiting for a greeting")
+  expect findings(tab, "R2") == List.filled(8, "The cloud folk can’t write “2”")
+  expect tab.count(css("dialog li button")) == 0
+  tab.click("Cancel")
+  expect tab.texts(css("h2")) == ["Write HI"]
+}
+
+test "a greeting that has been typed over can't be played by mistake" {
+  tab = open_game()
+  tab.click("Write your own")
+  _ = findings(tab, "BO")
+  expect tab.is_visible("Play in Thermal")
+  tab.type("A name or a short greeting", "BOB")
+  expect not tab.is_visible("Play in Thermal")
+}

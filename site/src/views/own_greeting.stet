@@ -1,0 +1,85 @@
+// Lets the player choose the words. They're traced back through every sky, to see where they fit.
+import icons { Icon }
+import widgets/dialog
+import ../rules/level { Refusal }
+import ../rules/lettering
+import ../rules/weather { Puzzle, Weather }
+import ../state/game
+
+type Finding = tracing | fits(Puzzle) | refused(Refusal)
+
+fn check(weather: Weather, greeting: Str) -> Finding {
+  :fits(Puzzle(weather, greeting) catch refusal { return :refused(refusal) })
+}
+
+fn explain(refusal: Refusal, weather: Weather) -> Text {
+  match refusal {
+    :misprint(:blank) => "Waiting for a greeting"
+    :misprint(:unknown_letter(letter)) => "The cloud folk can’t write “{letter}”"
+    :misprint(:too_long) => "Too long for this sky"
+    :outside_sky => "It would have to start outside the sky"
+    :too_much_vapor(needed) => "Needs {needed} vapor, and there’s only {weather.vapor}"
+    :torn_apart => "This wind would tear it apart"
+  }
+}
+
+pub view OwnGreeting() {
+  var is_open = false
+
+  <button class="ghost" on.click={@is_open = true}>
+    <Icon name={icons.feather}/>"Write your own"
+  </button>
+  if @is_open { <Chooser on.close={@is_open = false}/> }
+}
+
+view Chooser(on.close) {
+  var typed = ""
+  live greeting = lettering.tidy(@typed)
+
+  fn play(puzzle: Puzzle) {
+    game.open(puzzle)
+    on.close()
+  }
+
+  <dialog.Dialog class="own" aria-label="Write your own" on.close={on.close()}>
+    <h2>"Write your own"</h2>
+    <label>
+      "A name or a short greeting"
+      <input autofocus maxlength="16" autocomplete="off" value={edit @typed}/>
+    </label>
+    <p class="muted">"It’s traced backward through each wind, to see where it can be written."</p>
+    <ul>
+      for weather in Weather.all {
+        <SkyChoice weather={weather} greeting={@greeting} on.choose={play(value)}/>
+      }
+    </ul>
+    <footer><button on.click={on.close()}>"Cancel"</button></footer>
+  </dialog.Dialog>
+}
+
+view SkyChoice(weather: Weather, greeting: Str, on.choose: Puzzle) {
+  var finding = Finding.tracing
+
+  // Tracing takes long enough to make typing stutter. So it waits for a pause, and the skies take turns.
+  task trace_greeting {
+    restart on greeting
+
+    @finding = :tracing
+    if not greeting.is_empty() { await sleep(300ms + 60ms * Int(weather)) }
+    @finding = check(weather, greeting)
+  }
+
+  <li>
+    <strong>{weather.title}</strong>
+    match @finding {
+      :tracing => <span class="finding refused">"Tracing…"</span>
+      :fits(puzzle) => {
+        <span class="finding">"Needs {puzzle.level.answer.size} of {weather.vapor} vapor"</span>
+        <button class="small" aria-label="Play in {weather.title}" on.click={on.choose(puzzle)}>
+          "Play"
+        </button>
+      }
+      :refused(refusal) => <span class="finding refused">{explain(refusal, weather)}</span>
+    }
+  </li>
+}
