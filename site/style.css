@@ -146,3 +146,4 @@ dialog.own li { display: flex; align-items: center; gap: 0.75rem; min-height: 2.
 dialog.own li strong { flex: 0 0 6rem; font-weight: 500 }
 .finding { flex: 1 }
 .finding.refused { color: var(--soft); font-style: italic }
+dialog.show input { flex: 0 1 14rem; width: auto; min-width: 0; color: var(--soft) }

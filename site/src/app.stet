@@ -1,12 +1,14 @@
 // Welcome, Written in Wind. The rules are in rules/, what changes is in state/, the markup is in
 // views/, and what goes on a canvas is in paint/.
 import widgets/tabs
+import widgets/toasts
 import ./state/game
 import ./views/best { Best }
 import ./views/briefing { Briefing }
 import ./views/clock { Clock }
 import ./views/ghost_list { GhostList }
 import ./views/own_greeting { OwnGreeting }
+import ./views/show { Postcard }
 import ./views/sky_tabs { SkyTabs }
 import ./views/stage { Stage }
 import ./views/toolbar { Toolbar }
@@ -20,6 +22,8 @@ view Page() {
     </header>
     <SkyTabs/>
     <main><tabs.Panel id="skies"><Play/></tabs.Panel></main>
+    <Postcard/>
+    <toasts.ToastList/>
   </div>
 }
 

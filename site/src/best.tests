@@ -23,7 +23,7 @@ test "the best attempt loops, and not the latest" {
   expect best(tab) == ["Your best: 10 of 41"]
 
   // A loop takes 8.4 seconds, and is held from 4.4 to 6.9. Each look takes a quarter of a second.
-  tab.click("Watch")
+  tab.click("Watch and share")
   wait(4750ms)
   expect is_cloud(color(tab, 554.0, 203.0, on: show))
   expect not is_cloud(color(tab, 410.0, 46.0, on: show))

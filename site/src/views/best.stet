@@ -1,6 +1,6 @@
 // The best result so far, which loops beside the sky and can be watched at full size.
 import icons { Icon }
-import widgets/dialog
+import ./show { OwnShow }
 import ./sky_loop { SkyLoop }
 import ./verdict { Stars }
 import ../rules/attempt { Attempt, fly }
@@ -36,18 +36,12 @@ view Result(best: Attempt) {
   </h3>
   <SkyLoop puzzle={game.puzzle} attempt={best}/>
   <div class="actions">
-    <button on.click={@is_watching = true}><Icon name={icons.expand}/>"Watch"</button>
+    <button on.click={@is_watching = true}><Icon name={icons.expand}/>"Watch and share"</button>
     <button disabled={game.is_flying} on.click={game.return_to_best()}>
       <Icon name={icons.pencil}/>"Improve"
     </button>
   </div>
   if @is_watching {
-    <dialog.Dialog class="show" aria-label="Your best" on.close={@is_watching = false}>
-      <SkyLoop puzzle={game.puzzle} attempt={best} was_asked_for={true}/>
-      <footer>
-        <h2>"{game.puzzle.level.greeting}, written in wind"</h2>
-        <button on.click={@is_watching = false}>"Close"</button>
-      </footer>
-    </dialog.Dialog>
+    <OwnShow attempt={best} key={best.points()} on.close={@is_watching = false}/>
   }
 }

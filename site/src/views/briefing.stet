@@ -24,7 +24,9 @@ pub view Briefing() {
     <header>
       <h2>"Write " <em>{level.greeting}</em></h2>
       if level.greeting != weather.greeting {
-        <button class="link" on.click={game.open(weather.puzzle())}>"Back to {weather.greeting}"</button>
+        <button class="link" on.click={game.open(weather.puzzle())}>
+          "Back to {weather.greeting}"
+        </button>
       }
     </header>
     <p>{advice(weather)}</p>

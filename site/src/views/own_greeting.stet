@@ -60,7 +60,8 @@ view Chooser(on.close) {
 view SkyChoice(weather: Weather, greeting: Str, on.choose: Puzzle) {
   var finding = Finding.tracing
 
-  // Tracing takes long enough to make typing stutter. So it waits for a pause, and the skies take turns.
+  // Tracing takes long enough to make typing stutter. So it waits for a pause, and the skies take
+  // turns.
   task trace_greeting {
     restart on greeting
 

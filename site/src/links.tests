@@ -1,0 +1,47 @@
+import test_tabs { css, open_tab, wait }
+import ./player { blow, color, draw_stem, is_cloud, open_game, open_sky }
+
+with test_tabs
+
+const torn = "That link has been torn by the wind, and can’t be read."
+
+test "a shared link plays the drawing for a friend, and doesn't become their best" {
+  tab = open_game()
+  draw_stem(tab)
+  blow(tab)
+  tab.click("Watch and share")
+  tab.click("Copy link")
+  link = tab.value("Link to this animation")
+  expect tab.copied() == link
+  (_, query) = link.cut('?')
+  tab.close()
+
+  friend = open_tab("/?{query else ""}", browser: "friend")
+  friend.set_frame_rate(4)
+  expect friend.is_visible("They scored 10 of 41.")
+  wait(5s)
+  expect is_cloud(color(friend, 554.0, 203.0, on: css("dialog canvas")))
+  friend.click("Try it yourself")
+  expect friend.is_visible("Like this") and friend.count(css("dialog")) == 0
+  friend.reload()
+  expect friend.count(css("dialog")) == 0
+}
+
+test "a reload stays in the same puzzle" {
+  tab = open_game("/?sky=night&greeting=oh%20hi%3F")
+  tab.reload()
+  expect tab.texts(css("h2")) == ["Write OH HI?"] and not tab.is_visible(torn)
+  open_sky(tab, "Thermal")
+  tab.reload()
+  expect tab.texts(css("h2")) == ["Write HELLO"]
+}
+
+test "a link that breaks the rules is turned away" {
+  too_much_vapor = "sky=dawn&cloud=" + "7c5t".repeat(131)
+  tab = open_game()
+  for query in ["sky=moon", "sky=dawn&greeting=ANNA", "sky=dawn&cloud=7c5", too_much_vapor] {
+    tab.visit("/?{query}")
+    expect tab.is_visible(torn) and tab.count(css("dialog")) == 0
+    expect tab.texts(css("h2")) == ["Write HI"]
+  }
+}

@@ -1,0 +1,15 @@
+import ./fixtures { spots }
+
+test "a drawing reads back exactly" (puffs: List<Spot>) {
+  expect decode(encode(puffs)) == some(puffs)
+}
+
+test "a link spells out its puzzle and its drawing" {
+  puzzle = Puzzle(:night, "OH HI?")
+  expect query(puzzle, spots([(33, 0), (1000, 600)]))
+    == "?sky=night&greeting=OH%20HI%3F&cloud=1100v8io"
+}
+
+test "a drawing that's cut short, misspelled or outside the sky isn't read" {
+  expect decode(each("1100v8i", "110z", "11é", "v9io", "v8ip")) is none
+}
