@@ -147,3 +147,7 @@ dialog.own li strong { flex: 0 0 6rem; font-weight: 500 }
 .finding { flex: 1 }
 .finding.refused { color: var(--soft); font-style: italic }
 dialog.show input { flex: 0 1 14rem; width: auto; min-width: 0; color: var(--soft) }
+
+dialog:is(.own, .help) h2 { font: 1.5rem var(--font-heading); outline: none }
+dialog.help { width: min(96vw, 36rem) }
+dialog.help strong { color: var(--gold); font-weight: 600 }

@@ -3,10 +3,12 @@
 import widgets/tabs
 import widgets/toasts
 import ./state/game
+import ./state/keys
 import ./views/best { Best }
 import ./views/briefing { Briefing }
 import ./views/clock { Clock }
 import ./views/ghost_list { GhostList }
+import ./views/help { Help }
 import ./views/own_greeting { OwnGreeting }
 import ./views/show { Postcard }
 import ./views/sky_tabs { SkyTabs }
@@ -15,10 +17,11 @@ import ./views/toolbar { Toolbar }
 import ./views/verdict { Verdict }
 
 view Page() {
-  <div class="page dark">
+  <div class="page dark" on.keydown={keys.press(event)}>
     <header>
       <h1>"Welcome, " <em>"Written in Wind"</em></h1>
       <OwnGreeting/>
+      <Help/>
     </header>
     <SkyTabs/>
     <main><tabs.Panel id="skies"><Play/></tabs.Panel></main>

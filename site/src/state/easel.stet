@@ -18,6 +18,7 @@ pub var pointer: Vector? = none
 var stroke: Stroke? = none
 var history = undo.History<Draft>.new()
 
+pub live is_stroking = @stroke is not none
 pub live can_undo = @history.can_undo()
 
 pub fn choose(next: Tool) { @tool = next }

@@ -27,7 +27,7 @@ pub view OwnGreeting() {
   var is_open = false
 
   <button class="ghost" on.click={@is_open = true}>
-    <Icon name={icons.feather}/>"Write your own"
+    <Icon name={icons.feather}/><span class="words">"Write your own"</span>
   </button>
   if @is_open { <Chooser on.close={@is_open = false}/> }
 }

@@ -14,6 +14,7 @@ import ../rules/vector { Vector }
 import ../state/easel
 import ../state/game
 import ../state/hints
+import ../state/keys
 import ../state/motion
 
 live mood: Mood = match game.phase {
@@ -28,8 +29,9 @@ pub view Stage() {
     class.drawing={game.is_drawing}
     width="1000"
     height="600"
-    role="img"
-    aria-label="The sky, with {game.puzzle.level.greeting} in dots"
+    role="application"
+    tabindex="0"
+    aria-label="The sky, with {game.puzzle.level.greeting} in dots. Arrow keys move, and Shift draws."
     on.mount={await animate(element)}
     on.pointerdown={
       if event.button == 0 and game.is_drawing { easel.press(event.id, position(event)) }
@@ -38,6 +40,9 @@ pub view Stage() {
     on.pointerup={easel.lift(event.id)}
     on.pointercancel={easel.abandon(event.id)}
     on.pointerleave={easel.leave()}
+    on.keydown={keys.steer(event)}
+    on.keyup={if event.key == "Shift" { keys.lift() }}
+    on.blur={keys.lift()}
   ></canvas>
 }
 

@@ -1,0 +1,57 @@
+import test_tabs { css, wait }
+import ./player { canvas, color, draw_strays, is_cloud, move_to, open_game, sum, vapor }
+
+with test_tabs
+
+test "the arrow keys move the pen from the middle of the sky, and Shift draws" {
+  tab = open_game()
+  tab.focus(canvas)
+  for _ in 0..3 { tab.press("up") }
+  expect vapor(tab) == "Vapor 130 of 130"
+  tab.key_down("shift")
+  for _ in 0..4 { tab.press("left") }
+  tab.key_up("shift")
+  expect vapor(tab) == "Vapor 125 of 130" and is_cloud(color(tab, 480.0, 269.0))
+  tab.click("Undo")
+  expect vapor(tab) == "Vapor 130 of 130"
+}
+
+test "a whole attempt can be made with the shortcuts" {
+  tab = open_game()
+  draw_strays(tab)
+  tab.press("w")
+  for key in ["ctrl+z", "r", "t", "w"] { tab.press(key) }
+  wait(4s)
+  expect sum(tab) == "0 of 41 dots − 3 stray puffs = -3"
+  tab.press("t")
+  expect vapor(tab) == "Vapor 127 of 130" and sum(tab) == ""
+  tab.press("e")
+  expect tab.texts(css("[aria-pressed=true]")) == ["Erase"]
+  tab.press("ctrl+z")
+  expect vapor(tab) == "Vapor 130 of 130"
+}
+
+test "a key that's pressed in mid-stroke ends the stroke" {
+  tab = open_game()
+  for key in ["ctrl+z", "w"] {
+    move_to(tab, 100, 60)
+    tab.pointer_down()
+    move_to(tab, 122, 60)
+    tab.press(key)
+    move_to(tab, 300, 60)
+    tab.pointer_up()
+  }
+
+  wait(4s)
+  expect vapor(tab) == "Vapor 127 of 130" and sum(tab) == "0 of 41 dots − 3 stray puffs = -3"
+}
+
+test "keys do nothing to the game while a dialog is open" {
+  tab = open_game()
+  draw_strays(tab)
+  tab.click("How to play")
+  expect tab.has_text(css("dialog"), "your last 5 drawings stay as ghosts")
+  tab.press("w")
+  tab.press("escape")
+  expect tab.count(css("dialog")) == 0 and tab.is_visible("Let the wind blow")
+}
