@@ -12,7 +12,7 @@
   --soft: #b4bbe0;
   --side: 18.5rem;
   /* The sky is as large as it can be with its controls still in the window. */
-  --sky-width: max(30rem, (100dvh - 14.5rem) * 5 / 3);
+  --sky-width: max(30rem, (100dvh - 13.25rem) * 5 / 3);
 }
 
 /* The look's own grays would be muddy against the night. */
@@ -40,7 +40,7 @@ html, body { background: var(--night) }
 }
 
 .page > header { display: flex; flex-wrap: wrap; align-items: center; gap: 0.25rem }
-h1 { margin-inline-end: auto; font-size: 1.7rem; font-weight: 500; letter-spacing: 0 }
+h1 { margin: 0 auto 0 0; font-size: 1.7rem; font-weight: 500; letter-spacing: 0 }
 h1 em { color: var(--gold) }
 
 canvas { display: block; width: 100%; height: auto; aspect-ratio: 5 / 3; border-radius: var(--radius) }
@@ -92,6 +92,7 @@ button.go { min-width: 11rem; min-height: 2.6rem }
 aside { display: grid; grid-template-columns: minmax(0, 1fr); gap: 0.6rem }
 aside section { display: grid; gap: 0.55rem; padding: 0.8rem 0.9rem; border-radius: var(--radius); background: var(--panel) }
 aside :is(p, ul, ol, h2, h3) { margin: 0; padding: 0; list-style: none }
+aside button { height: auto; white-space: normal }
 aside li { margin: 0 }
 aside p { color: var(--soft) }
 aside h2 { font: 1.5rem var(--font-heading) }
@@ -123,7 +124,7 @@ aside .ghosts { grid-template-columns: auto 1fr; align-items: center }
 .best h3 { display: flex; justify-content: space-between }
 .best > canvas { border-radius: 8px }
 .actions { display: flex; gap: 0.4rem }
-.actions > button { flex: 1; padding-inline: 0.4rem }
+.actions > button { flex: auto; padding-inline: 0.4rem }
 
 aside .nothing-yet {
   display: grid;
@@ -151,3 +152,50 @@ dialog.show input { flex: 0 1 14rem; width: auto; min-width: 0; color: var(--sof
 dialog:is(.own, .help) h2 { font: 1.5rem var(--font-heading); outline: none }
 dialog.help { width: min(96vw, 36rem) }
 dialog.help strong { color: var(--gold); font-weight: 600 }
+
+.turn-phone { display: none; text-align: center }
+
+/* Buttons keep their words for screen readers when there's only room for their icons. */
+@media (max-width: 70rem) {
+  [role=tab] { flex-direction: column; gap: 0; line-height: 1.2 }
+  .tools .words { position: absolute; width: 1px; height: 1px; overflow: hidden; clip-path: inset(50%) }
+}
+
+@media (max-width: 56rem) {
+  .play { grid-template-columns: minmax(0, 1fr) }
+  aside { grid-template-columns: repeat(auto-fit, minmax(17rem, 1fr)); align-items: start }
+  .briefing, .verdict { min-height: 0 }
+}
+
+@media (max-width: 36rem) {
+  .page { padding-inline: 0.5rem }
+  h1 { font-size: 1.25rem }
+  .page > header .words { position: absolute; width: 1px; height: 1px; overflow: hidden; clip-path: inset(50%) }
+  .go, .touch-up { flex: 1 0 40% }
+  .vapor { flex-basis: calc(100% - 14rem) }
+  .turn-phone { display: block }
+  dialog.own { padding: 1rem }
+  dialog.own li { gap: 0.4rem; min-height: 3rem }
+  dialog.show { width: 100vw }
+  dialog.show h2 { flex-basis: 100% }
+  dialog.show input { flex: 1 1 4rem }
+}
+
+/* On a phone that's held sideways, the sky takes the whole height and its controls stand beside it. */
+@media (orientation: landscape) and (max-height: 32rem) {
+  .page { max-width: none; padding: 0.25rem 0.5rem; gap: 0.25rem }
+  h1 { font-size: 1.25rem }
+  .play { grid-template-columns: minmax(0, calc((100dvh - 0.5rem) * 5 / 3)) minmax(13rem, 1fr); grid-template-rows: auto auto 1fr; gap: 0.5rem }
+  .easel { display: contents }
+  #sky { position: sticky; top: 0.25rem; grid-row: 1 / 4 }
+  .clock { flex-wrap: wrap; gap: 0 0.5rem }
+  .clock .arrival { flex-basis: 100% }
+  .vapor { flex-basis: 100% }
+  .go, .touch-up { flex: 1 0 auto }
+  button.go { min-width: 0 }
+  aside { grid-template-columns: minmax(0, 1fr) }
+  .actions, .legend, .goals { flex-wrap: wrap }
+  dialog.show { width: min(96vw, (100dvh - 6.5rem) * 5 / 3) }
+  dialog.show h2 { display: none }
+  dialog.show input { flex: 1 1 4rem }
+}

@@ -43,6 +43,7 @@ view Play() {
       </div>
       <Best/>
       <GhostList/>
+      <p class="turn-phone">"Turn your phone sideways for a bigger sky."</p>
     </aside>
   </div>
 }

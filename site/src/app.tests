@@ -1,5 +1,5 @@
-import test_tabs
-import ./player { color, is_gold, open_game, open_sky }
+import test_tabs { css }
+import ./player { canvas, color, draw, is_cloud, is_gold, open_game, open_sky, vapor }
 
 with test_tabs
 
@@ -10,4 +10,22 @@ test "each sky shows its own greeting in dots" {
   expect is_gold(color(tab, 554.4, 175.0)) and not is_gold(color(tab, 418.4, 200.0))
   open_sky(tab, "Crosswind")
   expect is_gold(color(tab, 418.4, 200.0)) and not is_gold(color(tab, 554.4, 175.0))
+}
+
+test "the page fits a phone, either way up, and a stroke lands where the finger was" {
+  tab = open_game()
+  for (width, height) in [(360, 740), (844, 390)] {
+    tab.resize(width, height)
+    expect not tab.overflows_horizontally(css("html"))
+    expect tab.bounding_box(canvas).height <= F64(height)
+    draw(tab, [(100, 100), (202, 100)])
+    expect vapor(tab) == "Vapor 119 of 130" and is_cloud(color(tab, 151.0, 99.0))
+    tab.click("Clear")
+  }
+}
+
+test "nothing that's clicked or typed at random breaks the page" {
+  tab = open_game()
+  draw(tab, [(100, 100), (202, 100)])
+  tab.run_random_steps(40)
 }

@@ -8,7 +8,7 @@ pub view Toolbar() {
     <Tools/>
     <Vapor left={easel.draft.vapor_left()} total={easel.draft.vapor}/>
     if game.has_landed {
-      <button on.click={game.back_to_drawing()}><Icon name={icons.pencil}/>"Touch up"</button>
+      <button class="touch-up" on.click={game.back_to_drawing()}><Icon name={icons.pencil}/>"Touch up"</button>
     }
     // One button serves every phase, so that it keeps the focus from launch to landing.
     <button
@@ -30,17 +30,17 @@ view Tools() {
   <fieldset class="tools" aria-label="Tools" disabled={not game.is_drawing}>
     <div class="segmented">
       <button aria-pressed={easel.tool == :pen} on.click={easel.choose(:pen)}>
-        <Icon name={icons.brush}/>"Draw"
+        <Icon name={icons.brush}/><span class="words">"Draw"</span>
       </button>
       <button aria-pressed={easel.tool == :eraser} on.click={easel.choose(:eraser)}>
-        <Icon name={icons.eraser}/>"Erase"
+        <Icon name={icons.eraser}/><span class="words">"Erase"</span>
       </button>
     </div>
     <button class="ghost" disabled={not easel.can_undo} on.click={easel.undo_stroke()}>
-      <Icon name={icons.undo_2}/>"Undo"
+      <Icon name={icons.undo_2}/><span class="words">"Undo"</span>
     </button>
     <button class="ghost" disabled={easel.draft.puffs.is_empty()} on.click={easel.clear()}>
-      <Icon name={icons.trash_2}/>"Clear"
+      <Icon name={icons.trash_2}/><span class="words">"Clear"</span>
     </button>
   </fieldset>
 }
