@@ -23,6 +23,7 @@ test "ghosts show where earlier attempts began and ended, in their own sky only"
 
   draw_strays(tab)
   blow(tab)
+  tab.click("Try again")
   expect ghosts(tab) == ["-3", "7"] and is_mint(color(tab, 236.0, 189.0))
   open_sky(tab, "Thermal")
   expect ghosts(tab).is_empty() and not is_mint(color(tab, 236.0, 189.0))

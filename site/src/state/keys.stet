@@ -35,11 +35,11 @@ pub fn press(event: KeyEvent) {
 }
 
 table direction(key: Str) -> Vector? {
-  "ArrowLeft" => Vector { x: -1.0 }
+  "ArrowLeft"  => Vector { x: -1.0 }
   "ArrowRight" => Vector { x: 1.0 }
-  "ArrowUp" => Vector { y: -1.0 }
-  "ArrowDown" => Vector { y: 1.0 }
-  else => none
+  "ArrowUp"    => Vector { y: -1.0 }
+  "ArrowDown"  => Vector { y: 1.0 }
+  else         => none
 }
 
 // An arrow key moves the pen, which is down for as long as Shift is held.

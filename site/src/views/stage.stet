@@ -17,6 +17,9 @@ import ../state/hints
 import ../state/keys
 import ../state/motion
 
+// Ghosts fade back once the wind is blowing, so that they don't crowd the greeting.
+const ghosts_in_flight = 0.4
+
 live mood: Mood = match game.phase {
   :drawing => :hopeful
   :flying(_) => :breathless
@@ -87,14 +90,14 @@ fn paint_drawing(brush: Brush) {
 }
 
 fn paint_flight(brush: Brush, launch: game.Launch) {
-  ghosts.paint(brush, game.ghosts)
+  ghosts.paint(brush, game.ghosts, strength: ghosts_in_flight)
   clouds.trail(brush, game.puzzle.weather, launch.flight.puffs_at(game.tick), game.tick)
   marks.dots(brush, game.puzzle.level.dots)
 }
 
 fn paint_result(brush: Brush, launch: game.Launch) {
   puffs = launch.flight.puffs_at(game.tick)
-  ghosts.paint(brush, game.ghosts)
+  ghosts.paint(brush, game.ghosts, strength: ghosts_in_flight)
   clouds.trail(brush, game.puzzle.weather, puffs, game.tick)
   marks.judged_dots(brush, game.puzzle.level.dots, launch.attempt.landings)
   marks.strays(brush, launch.attempt.strays_among(puffs))

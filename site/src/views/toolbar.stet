@@ -8,7 +8,9 @@ pub view Toolbar() {
     <Tools/>
     <Vapor left={easel.draft.vapor_left()} total={easel.draft.vapor}/>
     if game.has_landed {
-      <button class="touch-up" on.click={game.back_to_drawing()}><Icon name={icons.pencil}/>"Touch up"</button>
+      <button class="touch-up" on.click={game.back_to_drawing()}>
+        <Icon name={icons.pencil}/>"Touch up"
+      </button>
     }
     // One button serves every phase, so that it keeps the focus from launch to landing.
     <button
