@@ -1,4 +1,8 @@
+import json
 import test_tabs { BrowserTab, TestColor, css, wait }
+import ./rules/logbook { Logbook }
+import ./rules/sky { Spot }
+import ./rules/weather { Weather }
 import ./player { blow, color, draw_hi, draw_stem, draw_strays, open_game, open_sky }
 
 with test_tabs
@@ -71,4 +75,34 @@ test "the game goes on if what was saved is damaged" {
   draw_stem(tab)
   blow(tab)
   expect ghosts(tab) == ["10"]
+}
+
+test "the game goes on if nothing can be saved" {
+  tab = open_game()
+  tab.set_storage_full(true)
+  draw_stem(tab)
+  blow(tab)
+  expect ghosts(tab) == ["10"]
+}
+
+test "the largest sky can be flown with a full set of ghosts" {
+  set_time_limit(2m)
+  level = Weather.night.puzzle().level
+  var logbook = Logbook()
+  for shift in 0..5 {
+    logbook.record(level, level.answer.filter_map(puff => Spot.at(puff.x + 6 * shift, puff.y)))
+  }
+
+  tab = open_game("/?sky=night")
+  tab.store(
+    :local,
+    "written-in-wind",
+    `{"logbooks":{"night:WELCOME":` + json.encode(logbook) + `}}`,
+  )
+  tab.reload()
+  expect ghosts(tab).size == 5 and ghosts(tab)[4] == "112"
+  tab.click("Improve")
+  blow(tab)
+  expect ghosts(tab).size == 5 and ghosts(tab)[0] == "112"
+  expect tab.is_visible("That was the day’s last balloon. Try a greeting of your own!")
 }

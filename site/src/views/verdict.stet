@@ -23,12 +23,18 @@ pub view Verdict(attempt: Attempt) {
       " = "
       <strong>{attempt.points()}</strong>
     </p>
-    if attempt.stars > 0 and Weather.all.get(Int(game.puzzle.weather) + 1) is some(next) {
-      <button on.click={game.open(next.puzzle())}>
-        "On to {next.title}"<Icon name={icons.arrow_right}/>
-      </button>
-    }
+    if attempt.stars > 0 { <Onward/> }
   </section>
+}
+
+view Onward() {
+  if Weather.all.get(Int(game.puzzle.weather) + 1) is some(next) {
+    <button on.click={game.open(next.puzzle())}>
+      "On to {next.title}"<Icon name={icons.arrow_right}/>
+    </button>
+  } else {
+    <p>"That was the day’s last balloon. Try a greeting of your own!"</p>
+  }
 }
 
 pub view Stars(count: Size) {
