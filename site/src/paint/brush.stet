@@ -9,7 +9,10 @@ pub type Brush { pub readonly context: CanvasRenderingContext2D }
 // Sizes the canvas to the screen's own pixels, and scales the sky to fill it.
 pub fn Brush.for_canvas(canvas: HTMLCanvasElement) -> Brush? {
   sharpness = min(window.device_pixel_ratio, 2.0)
-  width = (F64(canvas.client_width) * sharpness).round().to_int_clamped(1, 4000)
+  Brush.sized(canvas, (F64(canvas.client_width) * sharpness).round().to_int_clamped(1, 4000))
+}
+
+pub fn Brush.sized(canvas: HTMLCanvasElement, width: Int) -> Brush? {
   if canvas.width != width {
     canvas.width = width
     canvas.height = (width * sky.height).ceil_div(sky.width)

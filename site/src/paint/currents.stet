@@ -15,19 +15,20 @@ const wisp_length = 5
 
 const arrow_gap = 170.0
 
-pub fn paint(brush: Brush, weather: Weather, seconds: F64) {
+pub fn paint_lines(brush: Brush, weather: Weather) {
   lines = lines_by_weather[Int(weather)]
+  var heads = List<List<Vector>>()
+  for i, line in lines { heads.append(arrows(line, scatter(i + 1) * arrow_gap)) }
   brush.lines(lines, 1.0, "rgb(255 255 255 / 0.17)")
-
-  var heads = List<List<Vector>>(), moving = List<List<Vector>>()
-  traveled = seconds * F64(ticks_per_second) / F64(ticks_per_point)
-  for i, line in lines {
-    heads.append(arrows(line, scatter(i + 1) * arrow_gap))
-    moving.append(wisps(line, traveled + scatter(i + 40) * F64(wisp_gap)))
-  }
-
   brush.lines(heads, 1.4, "rgb(255 255 255 / 0.5)")
-  brush.lines(moving, 1.8, "rgb(255 255 255 / 0.32)")
+}
+
+pub fn paint_wisps(brush: Brush, weather: Weather, seconds: F64) {
+  traveled = seconds * F64(ticks_per_second) / F64(ticks_per_point)
+  for i, line in lines_by_weather[Int(weather)] {
+    moving = wisps(line, traveled + scatter(i + 40) * F64(wisp_gap))
+    brush.lines(moving, 1.8, "rgb(255 255 255 / 0.32)")
+  }
 }
 
 fn arrows(line: [Vector], head_start: F64) -> List<List<Vector>> {

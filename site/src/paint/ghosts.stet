@@ -7,10 +7,10 @@ const hit_color = "#8dffc9"
 const stray_color = "#ff9d8f"
 
 // The newest attempt comes first, and the older ones are fainter.
-pub fn paint(brush: Brush, attempts: [Attempt], strength: F64 = 1.0) {
+pub fn paint(brush: Brush, attempts: [Attempt]) {
   for age, attempt in reverse attempts {
     starts = attempt.puffs.map(puff => puff.point())
-    brush.context.global_alpha = strength * (if age == 0 { 1.0 } else { 0.6 - 0.08 * F64(age) })
+    brush.context.global_alpha = if age == 0 { 1.0 } else { 0.6 - 0.08 * F64(age) }
     brush.discs(attempt.landings, 9.0, "rgb(255 255 255 / 0.13)")
     brush.discs(starts, 4.2, "rgb(20 24 70 / 0.65)")
     brush.discs(attempt.hits_among(starts), 3.0, hit_color)

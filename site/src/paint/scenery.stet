@@ -9,7 +9,7 @@ import ../rules/weather { Weather }
 // A number from 0 to 1 that looks random, but is the same in every frame.
 pub fn scatter(seed: Int) -> F64 { ((F64(seed) * 12.9898).sin() * 43758.5453).floor_mod(1.0) }
 
-pub fn backdrop(brush: Brush, weather: Weather, seconds: F64) {
+pub fn backdrop(brush: Brush, weather: Weather) {
   colors = palette.palette(weather)
   air = brush.context.create_linear_gradient(0, 0, 0, sky.height)
   air.add_color_stop(0, colors.zenith)
@@ -17,16 +17,16 @@ pub fn backdrop(brush: Brush, weather: Weather, seconds: F64) {
   air.add_color_stop(1, colors.horizon)
   brush.context.fill_style = air
   brush.context.fill_rect(0, 0, sky.width, sky.height + 10)
-  stars(brush, palette.star_count(weather), seconds)
+  stars(brush, palette.star_count(weather))
   sun(brush, palette.sun(weather), is_moon: weather == :night)
 }
 
-fn stars(brush: Brush, count: Size, seconds: F64) {
+fn stars(brush: Brush, count: Size) {
   for i in 0..count {
     height = scatter(i + 500)
     at = Vector { x: scatter(i + 1) * F64(sky.width), y: height * height * 480.0 }
-    twinkle = 0.5 + 0.3 * (seconds * 1.3 + F64(i)).sin()
-    brush.discs([at], 0.6 + scatter(i + 900) * 0.8, "rgb(255 255 255 / {twinkle.to_fixed(2)})")
+    light = 0.3 + 0.55 * scatter(i + 1300)
+    brush.discs([at], 0.6 + scatter(i + 900) * 0.8, "rgb(255 255 255 / {light.to_fixed(2)})")
   }
 }
 

@@ -19,7 +19,7 @@ pub view SkyLoop(puzzle: Puzzle, attempt: Attempt, was_asked_for: Bool = false) 
     weather = puzzle.weather
     mood: Mood = if frame.is_held { folk.mood_for(attempt.stars) } else { :breathless }
     progress = frame.tick / F64(weather.arrival)
-    scenery.backdrop(brush, weather, seconds)
+    scenery.backdrop(brush, weather)
     brush.context.global_alpha = frame.opacity
     clouds.trail(brush, weather, @flight.puffs_at(frame.tick), frame.tick)
     balloon.paint(brush, progress, seconds, is_waving: mood == :delighted)
