@@ -27,13 +27,9 @@ pub fn Logbook.record(edit self, level: Level, puffs: [Spot]) {
   claim if not can_fly(level, puffs) { identical(self, old self) }
 
   // The best is replaced by a higher score, and by nothing else.
+  spec is_new_best = not had_best or points(level, puffs) > points(level, old @best)
   claim if can_fly(level, puffs) {
-    @best
-      == if had_best and points(level, old @best) >= points(level, puffs) {
-        old @best
-      } else {
-        puffs
-      }
+    @best == if is_new_best { puffs } else { old @best }
   }
 
   // Nobody loses their best result by trying again.

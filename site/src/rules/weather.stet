@@ -16,26 +16,49 @@ pub table Weather | title: Str     | greeting: Str | arrival: Size | vapor: Size
   night           | "Starry Night" | "WELCOME"     | 150           | 400         | 60
 }
 
-table currents(weather: Weather) -> List<Current> {
-  :dawn      => [:breeze(100.0, -4.0), :eddy(470.0, 540.0, 430.0, 0.3)]
-  :morning   => [:breeze(35.0, 0.0), :stream(130.0, 330.0, 85.0)]
-  :noon      => [:breeze(52.0, 6.0), :thermal(470.0, 200.0, 52.0)]
-  :afternoon => [:breeze(14.0, 0.0), :eddy(500.0, 285.0, 520.0, 0.46)]
-  :evening   => [:breeze(22.0, 0.0), :eddy(290.0, 300.0, 300.0, 0.42), :eddy(690.0, 300.0, 300.0, -0.42)]
-  :sunset    => [:breeze(-46.0, 0.0), :thermal(330.0, 150.0, 42.0), :thermal(560.0, 150.0, -48.0), :stream(120.0, 220.0, -26.0), :eddy(770.0, 330.0, 220.0, -0.45)]
-  :dusk      => [:eddy(500.0, 290.0, 480.0, -0.8)]
-  :night     => [:breeze(14.0, 0.0), :eddy(230.0, 230.0, 250.0, -0.4), :eddy(500.0, 340.0, 270.0, 0.46), :eddy(790.0, 240.0, 240.0, -0.42)]
+fn currents(weather: Weather) -> List<Current> {
+  match weather {
+    :dawn => [
+      :breeze(east: 100.0, south: -4.0),
+      :eddy(x: 470.0, y: 540.0, radius: 430.0, spin: 0.3),
+    ]
+    :morning => [:breeze(east: 35.0, south: 0.0), :stream(y: 130.0, radius: 330.0, speed: 85.0)]
+    :noon => [:breeze(east: 52.0, south: 6.0), :thermal(x: 470.0, radius: 200.0, speed: 52.0)]
+    :afternoon => [
+      :breeze(east: 14.0, south: 0.0),
+      :eddy(x: 500.0, y: 285.0, radius: 520.0, spin: 0.46),
+    ]
+    :evening => [
+      :breeze(east: 22.0, south: 0.0),
+      :eddy(x: 290.0, y: 300.0, radius: 300.0, spin: 0.42),
+      :eddy(x: 690.0, y: 300.0, radius: 300.0, spin: -0.42),
+    ]
+    :sunset => [
+      :breeze(east: -46.0, south: 0.0),
+      :thermal(x: 330.0, radius: 150.0, speed: 42.0),
+      :thermal(x: 560.0, radius: 150.0, speed: -48.0),
+      :stream(y: 120.0, radius: 220.0, speed: -26.0),
+      :eddy(x: 770.0, y: 330.0, radius: 220.0, spin: -0.45),
+    ]
+    :dusk => [:eddy(x: 500.0, y: 290.0, radius: 480.0, spin: -0.8)]
+    :night => [
+      :breeze(east: 14.0, south: 0.0),
+      :eddy(x: 230.0, y: 230.0, radius: 250.0, spin: -0.4),
+      :eddy(x: 500.0, y: 340.0, radius: 270.0, spin: 0.46),
+      :eddy(x: 790.0, y: 240.0, radius: 240.0, spin: -0.42),
+    ]
+  }
 }
 
 table banner(weather: Weather) -> Banner {
-  :dawn      => centered(670.0, 260.0, 440.0, 170.0)
-  :morning   => centered(620.0, 280.0, 500.0, 160.0)
-  :noon      => centered(590.0, 230.0, 580.0, 140.0)
-  :afternoon => centered(520.0, 280.0, 480.0, 140.0)
-  :evening   => centered(530.0, 280.0, 580.0, 150.0)
-  :sunset    => centered(410.0, 280.0, 600.0, 140.0)
-  :dusk      => centered(500.0, 290.0, 500.0, 130.0)
-  :night     => centered(520.0, 280.0, 760.0, 120.0)
+  :dawn      => centered(x: 670.0, y: 260.0, width: 440.0, height: 170.0)
+  :morning   => centered(x: 620.0, y: 280.0, width: 500.0, height: 160.0)
+  :noon      => centered(x: 590.0, y: 230.0, width: 580.0, height: 140.0)
+  :afternoon => centered(x: 520.0, y: 280.0, width: 480.0, height: 140.0)
+  :evening   => centered(x: 530.0, y: 280.0, width: 580.0, height: 150.0)
+  :sunset    => centered(x: 410.0, y: 280.0, width: 600.0, height: 140.0)
+  :dusk      => centered(x: 500.0, y: 290.0, width: 500.0, height: 130.0)
+  :night     => centered(x: 520.0, y: 280.0, width: 760.0, height: 120.0)
 }
 
 fn centered(x: F64, y: F64, width: F64, height: F64) -> Banner {
