@@ -1,5 +1,5 @@
 import test_tabs { TestColor, css, wait }
-import ./player { blow, color, draw, draw_hi, draw_stem, draw_strays, is_cloud, is_coral }
+import ./player { blow, color, draw, draw_hi, draw_stem, draw_strays, is_cloud, is_coral, is_gold }
 import ./player { open_game, open_sky, sum, vapor }
 
 with test_tabs
@@ -100,3 +100,11 @@ test "the balloon is under the greeting at the announced tick" {
 }
 
 fn is_wicker(seen: TestColor) -> Bool { (seen.r, seen.g, seen.b) == (0xa8, 0x70, 0x3f) }
+
+test "a covered dot sparkles, and a missed one is left hollow" {
+  tab = open_game()
+  draw_stem(tab)
+  blow(tab)
+  expect is_gold(color(tab, 554.4, 175.0))
+  expect not is_gold(color(tab, 656.4, 175.0)) and is_gold(color(tab, 660.9, 175.0))
+}

@@ -42,3 +42,11 @@ test "a hint is earned in its own sky, one for each flight" {
   expect tab.is_disabled("Your next flight earns a hint")
   expect tab.has_text(css(".briefing"), "Here the feather shows only 80% of the flight.")
 }
+
+test "in a later sky, the feather stops short" {
+  tab = open_game("/?sky=night")
+
+  // Along the top there's only the breeze, of 14 pixels a second. 60% of the flight is 3 seconds.
+  move_to(tab, 480, 20)
+  expect color(tab, 522.0, 17.0).r > 230 and color(tab, 550.0, 17.0).r < 150
+}
