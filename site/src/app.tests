@@ -1,4 +1,6 @@
 import test_tabs { css }
+import ./paint/streamlines { streamlines }
+import ./rules/weather { Weather }
 import ./player { canvas, color, draw, is_cloud, is_gold, open_game, open_sky, vapor }
 
 with test_tabs
@@ -10,6 +12,18 @@ test "each sky shows its own greeting in dots" {
   expect is_gold(color(tab, 554.4, 175.0)) and not is_gold(color(tab, 418.4, 200.0))
   open_sky(tab, "Crosswind")
   expect is_gold(color(tab, 418.4, 200.0)) and not is_gold(color(tab, 554.4, 175.0))
+}
+
+test "the lines that are shown are those of the open sky's wind" {
+  tab = open_game()
+  _ = color(tab, 0.0, 0.0)
+  open_sky(tab, "Whirlpool")
+
+  // Where a line runs steeply, it's paler than the sky that's just beside it.
+  around =
+    streamlines(Weather.dusk.forecast().wind).flat_map(line => line.chunks(3).map(part => part[0]))
+  steep = around.filter(at => 150.0 < at.x < 230.0 and 200.0 < at.y < 380.0)[..6]
+  expect steep.count(at => color(tab, at.x, at.y).g > color(tab, at.x + 6.0, at.y).g + 5) >= 5
 }
 
 test "the page fits a phone, either way up, and a stroke lands where the finger was" {
