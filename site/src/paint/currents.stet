@@ -1,13 +1,9 @@
 // The wind made visible: faint lines with arrows, and wisps that slide along at the wind's speed.
 import ./brush { Brush }
 import ./scenery { scatter }
-import ./streamlines { streamlines, ticks_per_point }
+import ./streamlines { ticks_per_point }
 import ../rules/vector { Vector, point_along }
-import ../rules/weather { Weather }
 import ../rules/wind { ticks_per_second }
-
-const lines_by_weather: List<List<List<Vector>>> =
-  Weather.all.map(weather => { streamlines(weather.forecast().wind) })
 
 // These two are counted in a line's points.
 const wisp_gap = 26
@@ -15,17 +11,16 @@ const wisp_length = 5
 
 const arrow_gap = 170.0
 
-pub fn paint_lines(brush: Brush, weather: Weather) {
-  lines = lines_by_weather[Int(weather)]
+pub fn paint_lines(brush: Brush, lines: [List<Vector>]) {
   var heads = List<List<Vector>>()
   for i, line in lines { heads.append(arrows(line, scatter(i + 1) * arrow_gap)) }
   brush.lines(lines, 1.0, "rgb(255 255 255 / 0.17)")
   brush.lines(heads, 1.4, "rgb(255 255 255 / 0.5)")
 }
 
-pub fn paint_wisps(brush: Brush, weather: Weather, seconds: F64) {
+pub fn paint_wisps(brush: Brush, lines: [List<Vector>], seconds: F64) {
   traveled = seconds * F64(ticks_per_second) / F64(ticks_per_point)
-  for i, line in lines_by_weather[Int(weather)] {
+  for i, line in lines {
     moving = wisps(line, traveled + scatter(i + 40) * F64(wisp_gap))
     brush.lines(moving, 1.8, "rgb(255 255 255 / 0.32)")
   }

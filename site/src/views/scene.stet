@@ -10,6 +10,7 @@ import ../paint/ghosts
 import ../paint/layer { Layer }
 import ../paint/marks
 import ../paint/scenery
+import ../paint/streamlines { streamlines }
 import ../state/easel
 import ../state/game
 import ../state/hints
@@ -17,6 +18,8 @@ import ../state/motion
 
 // Ghosts fade back once the wind is blowing, so that they don't crowd the greeting.
 const ghosts_in_flight = 0.4
+
+live wind_lines = streamlines(game.puzzle.level.forecast.wind)
 
 live mood: Mood = match game.phase {
   :drawing => :hopeful
@@ -41,12 +44,12 @@ pub fn animate(canvas: HTMLCanvasElement) {
 
 fn paint_sky(brush: Brush) {
   scenery.backdrop(brush, game.puzzle.weather)
-  currents.paint_lines(brush, game.puzzle.weather)
+  currents.paint_lines(brush, @wind_lines)
 }
 
 fn paint(brush: Brush, ghost_layer: Layer, seconds: F64) {
   weather = game.puzzle.weather
-  currents.paint_wisps(brush, weather, seconds)
+  currents.paint_wisps(brush, @wind_lines, seconds)
   balloon.paint(brush, game.tick / F64(game.arrival), seconds, is_waving: @mood == :delighted)
   scenery.cloud_bank(brush, weather, seconds)
   folk.paint(brush, weather, @mood, seconds)
