@@ -1,6 +1,6 @@
 // What's remembered of the attempts at one puzzle. It holds drawings and no scores, since the wind
 // gives a drawing the same score whenever it's asked.
-import json { Json }
+import json { Json, RawJson }
 import ./attempt { Attempt, can_fly, fly }
 import ./level { Level }
 import ./sky { Spot }
@@ -52,4 +52,29 @@ pub fn Logbook.record(edit self, level: Level, puffs: [Spot]) {
 fn Logbook.is_beaten_by(self, level: Level, attempt: Attempt) -> Bool {
   best = fly(level, @best) else return true
   attempt.points() > best.points()
+}
+
+// A saved logbook whose parts haven't been looked into.
+data Scraps { best: RawJson?, recent: RawJson?, flights: RawJson? }
+Scraps is Json
+
+// Reads a saved logbook. If it's damaged, this leaves out just the parts that can't be read.
+pub fn salvage(text: Str) -> Logbook {
+  if json.try_decode<Logbook>(text) is some(sound) { return sound }
+
+  scraps = json.try_decode<Scraps>(text) else return Logbook()
+  Logbook {
+    best: sound_puffs(scraps.best),
+    recent: items(scraps.recent).map(ghost => sound_puffs(ghost)).filter(puffs => puffs.size > 0),
+    flights: json.try_decode<u32>(scraps.flights?.text() else "") else 0,
+  }
+}
+
+fn sound_puffs(drawing: RawJson?) -> List<Spot> {
+  items(drawing).filter_map(puff => json.try_decode<Spot>(puff.text()))
+}
+
+// What's missing, or isn't a list, has no items.
+fn items(list: RawJson?) -> List<RawJson> {
+  json.try_decode<List<RawJson>>(list?.text() else "") else []
 }

@@ -1,0 +1,66 @@
+import test_tabs { BrowserTab, css }
+import ./player { blow, draw_stem, draw_strays, open_game, open_sky }
+
+with test_tabs
+
+const slot = "written-in-wind"
+
+// First Light's best is sound, and covers two dots. Thermal's has a puff that's outside the sky.
+const half_damaged =
+  `{"logbooks":{"dawn:HI":{"best":[{"x":222,"y":220}]},"noon:HELLO":{"best":[{"x":-4,"y":9}]}}}`
+
+fn best(tab: BrowserTab) -> List<Text> { tab.texts(css(".best .points")) }
+
+fn open_with(saved: Str) -> BrowserTab {
+  tab = open_game()
+  tab.store(:local, slot, saved)
+  tab.reload()
+  tab
+}
+
+fn fly_strays(tab: BrowserTab) {
+  draw_strays(tab)
+  blow(tab)
+}
+
+test "a damaged logbook doesn't cost another sky its best" {
+  tab = open_with(half_damaged)
+  expect best(tab) == ["Your best: 2 of 41"]
+  fly_strays(tab)
+  tab.reload()
+  expect best(tab) == ["Your best: 2 of 41"]
+  expect tab.stored(:local, "{slot}.replaced") == half_damaged
+
+  open_sky(tab, "Thermal")
+  expect best(tab).is_empty()
+  fly_strays(tab)
+  expect best(tab) == ["Your best: -3 of 81"]
+}
+
+test "what can't be read at all is set aside, and not written over" {
+  cut_short = half_damaged.first_bytes(60)
+  tab = open_with(cut_short)
+  fly_strays(tab)
+  expect best(tab) == ["Your best: -3 of 41"]
+  expect tab.stored(:local, "{slot}.unread") == cut_short
+}
+
+test "a window that hasn't heard of a new best doesn't save over it" {
+  tab = open_game()
+  tab.store(:local, slot, half_damaged, is_heard: false)
+  fly_strays(tab)
+  tab.reload()
+  expect best(tab) == ["Your best: 2 of 41"]
+}
+
+test "a best that couldn't be saved is saved with the next flight" {
+  tab = open_game()
+  tab.set_storage_full(true)
+  draw_stem(tab)
+  blow(tab)
+  tab.set_storage_full(false)
+  tab.click("Try again")
+  fly_strays(tab)
+  tab.reload()
+  expect best(tab) == ["Your best: 10 of 41"]
+}
