@@ -13,6 +13,10 @@ pub type Attempt {
   pub readonly landings: List<Vector>,
   pub readonly is_stray: List<Bool>,
 }
+  claim @landings.size == @puffs.size and @is_stray.size == @puffs.size
+
+  // As many puffs are marked astray as the score takes points for.
+  claim @is_stray.count(is_marked => is_marked) == @score.strays
 
 pub fn can_fly(level: Level, puffs: [Spot]) -> Bool { 0 < puffs.size <= level.forecast.vapor }
 
@@ -22,6 +26,32 @@ pub fn fly(level: Level, puffs: [Spot]) -> Attempt? {
   claim if result is some(attempt) {
     attempt.puffs == puffs and attempt.score == level.forecast.score(level.dots, puffs)
   }
+
+  // A puff's landing depends on where it starts, and on no other puff.
+  claim if result is some(attempt) {
+    every i, puff in puffs {
+      identical(
+        attempt.landings[i],
+        level.forecast.wind.carry(puff.point(), level.forecast.arrival),
+      )
+    }
+  }
+
+  // The score, the marks and the stars all come from those landings.
+  claim if result is some(attempt) { attempt.score == score.judge(level.dots, attempt.landings) }
+  claim if result is some(attempt) {
+    every i, landing in attempt.landings {
+      attempt.is_stray[i] == score.is_stray(landing, level.dots)
+    }
+  }
+
+  claim if result is some(attempt) {
+    attempt.stars == score.stars(attempt.score.covered - attempt.score.strays, level.dots.size)
+  }
+
+  // Nobody who writes the whole greeting cleanly misses a star, and no star comes for nothing.
+  claim if result is some(attempt) and attempt.points() == level.dots.size { attempt.stars == 3 }
+  claim if result is some(attempt) and attempt.points() <= 0 { attempt.stars == 0 }
 
   if not can_fly(level, puffs) { return none }
   landings = puffs.map(puff => level.forecast.landing(puff))
@@ -34,8 +64,22 @@ pub fn fly(level: Level, puffs: [Spot]) -> Attempt? {
 pub fn Attempt.points(self) -> Int { @score.points() }
 
 // Given where each puff is at some moment, these pick out the ones that end up astray, or don't.
-pub fn Attempt.strays_among(self, places: [Vector]) -> List<Vector> { @among(places, true) }
-pub fn Attempt.hits_among(self, places: [Vector]) -> List<Vector> { @among(places, false) }
+pub fn Attempt.strays_among(self, places: [Vector]) -> List<Vector> {
+  require places.size == @puffs.size
+  claim identical(result, range_list(0, places.size).filter(i => @is_stray[i]).map(i => places[i]))
+
+  @among(places, true)
+}
+
+pub fn Attempt.hits_among(self, places: [Vector]) -> List<Vector> {
+  require places.size == @puffs.size
+  claim identical(
+    result,
+    range_list(0, places.size).filter(i => not @is_stray[i]).map(i => places[i]),
+  )
+
+  @among(places, false)
+}
 
 fn Attempt.among(self, places: [Vector], is_stray: Bool) -> List<Vector> {
   var found = List<Vector>()

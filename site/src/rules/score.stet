@@ -6,13 +6,38 @@ pub const reach = 18.0
 
 pub data Score { covered: Size, strays: Size }
 
-pub fn Score.points(self) -> Int { @covered - @strays }
+pub fn Score.points(self) -> Int {
+  claim result + @strays == @covered
 
-fn touches(puff: Vector, dot: Vector) -> Bool { puff.distance_to(dot) <= reach }
+  @covered - @strays
+}
 
-pub fn is_covered(dot: Vector, puffs: [Vector]) -> Bool { puffs.any(puff => touches(puff, dot)) }
+fn touches(puff: Vector, dot: Vector) -> Bool {
+  // The reach is a circle of 18 pixels, as nearly as floats can tell. 324 is its square.
+  spec across = dot.x - puff.x
+  spec down = dot.y - puff.y
+  claim if across.abs() <= 1e6 and down.abs() <= 1e6 {
+    if result {
+      across * across + down * down <= 324.001
+    } else {
+      across * across + down * down >= 323.999
+    }
+  }
 
-pub fn is_stray(puff: Vector, dots: [Vector]) -> Bool { not dots.any(dot => touches(puff, dot)) }
+  puff.distance_to(dot) <= reach
+}
+
+pub fn is_covered(dot: Vector, puffs: [Vector]) -> Bool {
+  claim result == any puff in puffs { touches(puff, dot) }
+
+  puffs.any(puff => touches(puff, dot))
+}
+
+pub fn is_stray(puff: Vector, dots: [Vector]) -> Bool {
+  claim result == every dot in dots { not touches(puff, dot) }
+
+  not dots.any(dot => touches(puff, dot))
+}
 
 pub fn judge(dots: [Vector], puffs: [Vector]) -> Score {
   claim result.covered == dots.count(dot => any puff in puffs { touches(puff, dot) })
@@ -49,7 +74,18 @@ pub const max_stars = star_percents.size
 
 // The least points that earn each star, on a greeting of so many dots.
 pub fn star_points(dots: Size) -> List<Int> {
+  // The goals that a player is shown are the ones that they're judged by.
+  claim result.size == 3
+  claim every i, least in result { stars(least, dots) > i and stars(least - 1, dots) <= i }
+
   star_percents.map(percent => (dots * percent).ceil_div(100))
 }
 
-pub fn stars(points: Int, dots: Size) -> Size { star_points(dots).count(least => points >= least) }
+pub fn stars(points: Int, dots: Size) -> Size {
+  claim result <= 3
+  claim (result >= 1) == (100 * points >= 35 * dots)
+  claim (result >= 2) == (100 * points >= 65 * dots)
+  claim (result == 3) == (100 * points >= 90 * dots)
+
+  star_points(dots).count(least => points >= least)
+}
