@@ -13,7 +13,11 @@ pub fn Draft.new(vapor: Size) -> Draft {
   Draft { vapor, puffs: [] }
 }
 
-pub fn Draft.vapor_left(self) -> Size { @vapor - @puffs.size }
+pub fn Draft.vapor_left(self) -> Size {
+  claim result + @puffs.size == @vapor
+
+  @vapor - @puffs.size
+}
 
 // Does nothing if the vapor has run out.
 fn Draft.add(edit self, spot: Spot) {
@@ -26,6 +30,11 @@ fn Draft.add(edit self, spot: Spot) {
 // Adds a puff at each point that's in the sky, for as long as the vapor lasts.
 pub fn Draft.draw(edit self, points: [Vector]) {
   claim @vapor == old @vapor
+  spec wanted = old @puffs + points.filter_map(point => Spot.near(point))
+  claim @puffs == wanted[..min(wanted.size, @vapor)]
+
+  // Running out of vapor never costs the player what they've already drawn.
+  claim (old @puffs).is_prefix_of(@puffs)
 
   for point in points {
     if Spot.near(point) is some(spot) { @add(spot) }

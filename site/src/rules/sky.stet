@@ -12,11 +12,26 @@ type Down = Int where 0 <= it <= height
 pub data Spot { x: Across, y: Down }
 pub Spot is Json
 
-pub fn Spot.at(x: Int, y: Int) -> Spot? { Spot { x: try Across.of(x), y: try Down.of(y) } }
+pub fn Spot.at(x: Int, y: Int) -> Spot? {
+  claim (result is not none) == (0 <= x <= 1000 and 0 <= y <= 600)
+  claim if result is some(spot) { spot.x == x and spot.y == y }
+
+  Spot { x: try Across.of(x), y: try Down.of(y) }
+}
 
 // The pixel that's nearest to a point, or none if that's outside the sky.
 pub fn Spot.near(point: Vector) -> Spot? {
+  claim if 0.0 <= point.x <= 1000.0 and 0.0 <= point.y <= 600.0 { result is not none }
+  claim if result is some(spot) {
+    (F64(spot.x) - point.x).abs() <= 0.501 and (F64(spot.y) - point.y).abs() <= 0.501
+  }
+
   Spot.at(try point.x.round().to_int(), try point.y.round().to_int())
 }
 
-pub fn Spot.point(self) -> Vector { Vector { x: F64(@x), y: F64(@y) } }
+pub fn Spot.point(self) -> Vector {
+  // So a drawing that's put back on the easel is the same drawing.
+  claim Spot.near(result) == self
+
+  Vector { x: F64(@x), y: F64(@y) }
+}
