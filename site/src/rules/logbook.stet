@@ -37,7 +37,18 @@ pub fn Logbook.record(edit self, level: Level, puffs: [Spot]) {
     can_fly(level, @best) and points(level, @best) >= points(level, old @best)
   }
 
+  // The newest ghost is this drawing. The four latest others follow it, in the order that they had.
+  spec others = (old @recent).filter(ghost => ghost != puffs)
   claim if can_fly(level, puffs) { @recent.size > 0 and @recent[0] == puffs }
+  claim if can_fly(level, puffs) { @recent[1..] == others[..min(others.size, 4)] }
+
+  // A new drawing pushes no ghost out until there are five.
+  claim if (old @recent).size < 5 {
+    every ghost in old @recent { @recent.has(ghost) }
+  }
+
+  // Hints are earned by this count, and the ghosts are repainted when it changes.
+  claim if can_fly(level, puffs) { @flights == min(old @flights + 1, u32.max_value()) }
 
   attempt = fly(level, puffs) else return
   if @is_beaten_by(level, attempt) { @best = puffs }
