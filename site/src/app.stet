@@ -3,6 +3,7 @@
 import widgets/tabs
 import widgets/toasts
 import ./state/game
+import ./state/journal
 import ./state/keys
 import ./views/best { Best }
 import ./views/briefing { Briefing }
@@ -15,6 +16,9 @@ import ./views/sky_tabs { SkyTabs }
 import ./views/stage { Stage }
 import ./views/toolbar { Toolbar }
 import ./views/verdict { Verdict }
+
+// Nothing on the page can write over a saved best, other than by logging a flight.
+claim never uses Storage.set except [journal.record]
 
 view Page() {
   <div class="page dark" on.keydown={keys.press(event)}>

@@ -64,3 +64,14 @@ test "a best that couldn't be saved is saved with the next flight" {
   tab.reload()
   expect best(tab) == ["Your best: 10 of 41"]
 }
+
+test "a greeting of your own has its own best" {
+  tab = open_with(half_damaged)
+  tab.visit("/?sky=dawn&greeting=BO")
+  expect best(tab).is_empty()
+  fly_strays(tab)
+  tab.reload()
+  expect best(tab) == ["Your best: -3 of 55"]
+  tab.click("Back to HI")
+  expect best(tab) == ["Your best: 2 of 41"]
+}

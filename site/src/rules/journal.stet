@@ -10,24 +10,55 @@ pub Journal is Json
 pub fn Journal.new() -> Journal { Journal {} }
 
 pub fn Journal.logbook_of(self, puzzle: Puzzle) -> Logbook {
+  claim if @logbooks.get(puzzle.key()) is some(logbook) { result == logbook }
+  claim if not @logbooks.has(puzzle.key()) {
+    result.best.is_empty() and result.recent.is_empty() and result.flights == 0
+  }
+
   @logbooks.get(puzzle.key()) else Logbook()
 }
 
 pub fn Journal.record(edit self, puzzle: Puzzle, puffs: [Spot]) {
+  claim @logbook_of(puzzle) == recorded(old @logbook_of(puzzle), puzzle, puffs)
+
+  // A flight in one puzzle leaves the logbooks of all the others as they were.
+  claim every key: Text {
+    key == puzzle.key() or @logbooks.get(key) == (old @logbooks).get(key)
+  }
+
   @logbooks.get_or_insert(puzzle.key(), Logbook()).record(puzzle.level, puffs)
+}
+
+// A claim can't call a method that edits, so this stands in for it.
+fn recorded(take logbook: Logbook, puzzle: Puzzle, puffs: [Spot]) -> Logbook {
+  logbook.record(puzzle.level, puffs)
+  logbook
 }
 
 // This is none only if no logbooks can be made out in the text.
 pub fn read(text: Str) -> Journal? {
+  claim if json.try_decode<Journal>(text) is some(sound) {
+    result == sound
+  } else {
+    result == json.try_decode<Scraps>(text).map(scraps => salvage(scraps))
+  }
+
   if json.try_decode<Journal>(text) is some(sound) { return sound }
   salvage(try json.try_decode<Scraps>(text))
 }
+
+pub proof fn reads_back(journal: Journal) { claim read(json.encode(journal)) == journal }
 
 // A saved journal whose logbooks haven't been looked into, so that each can be read by itself.
 data Scraps { logbooks: Map<Text, RawJson> }
 Scraps is Json
 
 fn salvage(scraps: Scraps) -> Journal {
+  // What's kept of one logbook depends on no other.
+  claim every key, saved in scraps.logbooks {
+    result.logbooks.get(key) == logbook.salvage(saved.text())
+  }
+
   var journal = Journal()
   for key, saved in scraps.logbooks { journal.logbooks[key] = logbook.salvage(saved.text()) }
   journal

@@ -71,6 +71,16 @@ Scraps is Json
 
 // Reads a saved logbook. If it's damaged, this leaves out just the parts that can't be read.
 pub fn salvage(text: Str) -> Logbook {
+  claim if json.try_decode<Logbook>(text) is some(sound) { result == sound }
+
+  // Each puff of the best that can be read is kept, whatever has become of the rest.
+  claim if json.try_decode<Logbook>(text) is none
+      and json.try_decode<Scraps>(text) is some(scraps)
+      and scraps.best is some(best)
+      and json.try_decode<List<RawJson>>(best.text()) is some(puffs) {
+    result.best == puffs.filter_map(puff => json.try_decode<Spot>(puff.text()))
+  }
+
   if json.try_decode<Logbook>(text) is some(sound) { return sound }
 
   scraps = json.try_decode<Scraps>(text) else return Logbook()

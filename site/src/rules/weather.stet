@@ -91,3 +91,9 @@ pub fn Weather.puzzle(self) -> Puzzle { day[Int(self)] }
 
 // Tells one puzzle from another, in storage too.
 pub fn Puzzle.key(self) -> Text { "{@weather.name}:{@level.greeting}" }
+
+// No two puzzles share a logbook.
+pub proof fn keys_differ(one: Puzzle, other: Puzzle) {
+  claim (one.key() == other.key())
+    == (one.weather == other.weather and one.level.greeting == other.level.greeting)
+}
