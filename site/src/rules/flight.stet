@@ -9,6 +9,13 @@ pub const encore = 45
 pub type Flight { tracks: List<List<Vector>> }
 
 pub fn Flight.new(forecast: Forecast, puffs: [Spot]) -> Flight {
+  // At the announced tick, each puff's track passes through the very place where it's scored.
+  claim result.tracks.size == puffs.size
+  claim every i, puff in puffs {
+    result.tracks[i].size > forecast.arrival
+      and identical(result.tracks[i][forecast.arrival], forecast.landing(puff))
+  }
+
   Flight { tracks: puffs.map(puff => forecast.wind.track(puff.point(), forecast.arrival + encore)) }
 }
 

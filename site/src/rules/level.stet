@@ -29,6 +29,9 @@ pub type Level {
   claim @answer.size <= @forecast.vapor
   claim @forecast.score(@dots, @answer).points() == @dots.size > 0
 
+  // That drawing is the one that the hints show.
+  claim puffs_along(@traces) == @answer
+
 // Where a puff is when the balloon arrives.
 pub fn Forecast.landing(self, puff: Spot) -> Vector { @wind.carry(puff.point(), @arrival) }
 
@@ -49,6 +52,10 @@ fn Forecast.trace(self, letter: Letter) -> Trace {
 pub fn Level.new(greeting: Str, forecast: Forecast) -> Level fails Refusal {
   claim if succeeds {
     result.greeting == greeting and identical(result.forecast, forecast)
+  }
+
+  claim if succeeds {
+    identical(result.dots, lettering.dots_of(lettering.lay_out(greeting, forecast.banner)))
   }
 
   letters = lettering.lay_out(greeting, forecast.banner) catch e { fail Refusal.misprint(e) }

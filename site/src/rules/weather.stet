@@ -66,6 +66,8 @@ fn centered(x: F64, y: F64, width: F64, height: F64) -> Banner {
 }
 
 pub fn Weather.forecast(self) -> Forecast {
+  claim result.arrival == @arrival and result.vapor == @vapor
+
   Forecast {
     wind: Wind { currents: currents(self) },
     arrival: @arrival,
@@ -76,8 +78,14 @@ pub fn Weather.forecast(self) -> Forecast {
 
 // A greeting to write in one of the skies.
 pub type Puzzle { pub readonly weather: Weather, pub readonly level: Level }
+  // Whoever names the same sky, in storage or in a link, gets the same wind, tick and vapor.
+  claim identical(@level.forecast, @weather.forecast())
 
 pub fn Puzzle.new(weather: Weather, greeting: Str) -> Puzzle {
+  claim if succeeds {
+    result.weather == weather and result.level.greeting == greeting
+  }
+
   Puzzle { weather, level: Level(greeting, weather.forecast()) }
 }
 

@@ -46,8 +46,16 @@ fn Wind.drift(self, from: Vector, seconds: F64) -> Vector {
   from + @velocity(halfway) * seconds
 }
 
+// What's shown comes from `track`, and what's scored from `carry`. Both have to agree with this.
+spec fn Wind.after(self, start: Vector, ticks: Int) -> Vector {
+  if ticks <= 0 { start } else { @drift(@after(start, ticks - 1), tick_seconds) }
+}
+
 // Where something that's let go at `start` is after each tick, beginning with tick 0.
 pub fn Wind.track(self, start: Vector, ticks: Size) -> List<Vector> {
+  claim result.size == ticks + 1
+  claim every tick, at in result { identical(at, @after(start, tick)) }
+
   var track: List<Vector> = [start]
   for tick in 0..ticks { track.push(@drift(track[tick], tick_seconds)) }
   track
@@ -55,8 +63,15 @@ pub fn Wind.track(self, start: Vector, ticks: Size) -> List<Vector> {
 
 // Where something that's let go at `start` is after `ticks`.
 pub fn Wind.carry(self, start: Vector, ticks: Size) -> Vector {
+  claim identical(result, @after(start, ticks))
+
   var at = start
-  for _ in 0..ticks { at = @drift(at, tick_seconds) }
+  for tick in 0..ticks {
+    invariant identical(at, @after(start, tick))
+
+    at = @drift(at, tick_seconds)
+  }
+
   at
 }
 
