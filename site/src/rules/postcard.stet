@@ -10,9 +10,23 @@ pub fn query(puzzle: Puzzle, puffs: [Spot]) -> Text {
   "?sky={puzzle.weather.name}&greeting={greeting}&cloud={encode(puffs)}"
 }
 
+// The puff that the characters at this position spell.
+spec fn puff_at(text: [u8], at: Int) -> Spot? {
+  if at < 0 or at + 4 > text.size { return none }
+  Spot.at(try number(text[at], text[at + 1]), try number(text[at + 2], text[at + 3]))
+}
+
+spec fn spells(text: [u8], puffs: [Spot]) -> Bool {
+  text.size == 4 * puffs.size and every i, puff in puffs { puff_at(text, 4 * i) == puff }
+}
+
 fn encode(puffs: [Spot]) -> Text {
+  claim spells(result, puffs)
+
   var text = ""
-  for puff in puffs {
+  for done, puff in puffs {
+    invariant spells(text, puffs[..done])
+
     for digit in [puff.x / 32, puff.x % 32, puff.y / 32, puff.y % 32] {
       text.add(digits[digit..digit + 1])
     }
@@ -22,6 +36,11 @@ fn encode(puffs: [Spot]) -> Text {
 }
 
 pub fn decode(text: Str) -> List<Spot>? {
+  claim if result is some(puffs) { spells(text, puffs) }
+  claim if result is none and text.size % 4 == 0 {
+    any i in 0..text.size / 4 { puff_at(text, 4 * i) is none }
+  }
+
   if text.size % 4 != 0 { return none }
 
   var puffs = List<Spot>()
@@ -31,5 +50,8 @@ pub fn decode(text: Str) -> List<Spot>? {
 
   puffs
 }
+
+// A friend gets the drawing that was sent, puff for puff.
+pub proof fn reads_back(puffs: [Spot]) { claim decode(encode(puffs)) == puffs }
 
 fn number(high: u8, low: u8) -> Int? { (try digits.find(high)) * 32 + (try digits.find(low)) }
