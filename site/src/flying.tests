@@ -1,6 +1,6 @@
-import test_tabs { TestColor, css, wait }
+import test_tabs { css, wait }
 import ./player { blow, color, draw, draw_hi, draw_stem, draw_strays, is_cloud, is_coral, is_gold }
-import ./player { open_game, open_sky, sum, vapor }
+import ./player { is_wicker, open_game, open_sky, sum, vapor }
 
 with test_tabs
 
@@ -98,8 +98,6 @@ test "the balloon is under the greeting at the announced tick" {
   blow(tab)
   expect is_wicker(color(tab, 500.0, 529.0))
 }
-
-fn is_wicker(seen: TestColor) -> Bool { (seen.r, seen.g, seen.b) == (0xa8, 0x70, 0x3f) }
 
 test "a covered dot sparkles, and a missed one is left hollow" {
   tab = open_game()

@@ -1,9 +1,9 @@
 import json
-import test_tabs { BrowserTab, TestColor, css, wait }
+import test_tabs { BrowserTab, css, wait }
 import ./rules/logbook { Logbook }
 import ./rules/sky { Spot }
 import ./rules/weather { Weather }
-import ./player { blow, color, draw_hi, draw_stem, draw_strays, open_game, open_sky }
+import ./player { blow, color, draw_hi, draw_stem, draw_strays, is_mint, open_game, open_sky }
 
 with test_tabs
 
@@ -12,8 +12,6 @@ fn ghosts(tab: BrowserTab) -> List<Text> { tab.texts(css(".ghosts ol li")) }
 fn first_sky_stars(tab: BrowserTab) -> Text? {
   tab.attribute(css("[role=tab]:first-child .stars"), "aria-label")
 }
-
-fn is_mint(seen: TestColor) -> Bool { seen.g > seen.r + 30 and seen.g > 170 }
 
 test "ghosts show where earlier attempts began and ended, in their own sky only" {
   tab = open_game()

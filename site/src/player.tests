@@ -1,5 +1,6 @@
 // What a player does and sees, in the sky's own pixels.
 import test_tabs { BrowserTab, TestColor, becomes_true, css, open_blank_tab, wait }
+import ./rules/vector { Vector }
 
 pub const canvas = css("#sky")
 
@@ -12,15 +13,36 @@ pub fn open_game(address: Str = "/", has_touch: Bool = false) -> BrowserTab {
   tab
 }
 
+pub const slot = "written-in-wind"
+
+// Opens the game in a browser that has this text saved.
+pub fn open_with(saved: Str) -> BrowserTab {
+  tab = open_game()
+  tab.store(:local, slot, saved)
+  tab.reload()
+  tab
+}
+
 pub fn color(tab: BrowserTab, x: F64, y: F64, on: Str = canvas) -> TestColor {
   wait(250ms)
   scale = tab.bounding_box(on).width / 1000.0
   tab.color_at(on, x * scale, y * scale)
 }
 
+// These are all from the same frame.
+pub fn colors(tab: BrowserTab, places: [Vector]) -> List<TestColor> {
+  wait(250ms)
+  scale = on_screen(tab, 1.0)
+  places.map(at => tab.color_at(canvas, at.x * scale, at.y * scale))
+}
+
 pub fn is_gold(seen: TestColor) -> Bool { seen.r > 235 and 190 < seen.g < 230 and seen.b < 130 }
 
 pub fn is_cloud(seen: TestColor) -> Bool { seen.r > 245 and seen.g > 245 and seen.b > 245 }
+
+pub fn is_mint(seen: TestColor) -> Bool { seen.g > seen.r + 30 and seen.g > 170 }
+
+pub fn is_wicker(seen: TestColor) -> Bool { (seen.r, seen.g, seen.b) == (0xa8, 0x70, 0x3f) }
 
 pub fn on_screen(tab: BrowserTab, length: F64) -> F64 {
   length * tab.bounding_box(canvas).width / 1000.0

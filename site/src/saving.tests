@@ -1,22 +1,13 @@
 import test_tabs { BrowserTab, css }
-import ./player { blow, draw_stem, draw_strays, open_game, open_sky }
+import ./player { blow, draw_stem, draw_strays, open_game, open_sky, open_with, slot }
 
 with test_tabs
-
-const slot = "written-in-wind"
 
 // First Light's best is sound, and covers two dots. Thermal's has a puff that's outside the sky.
 const half_damaged =
   `{"logbooks":{"dawn:HI":{"best":[{"x":222,"y":220}]},"noon:HELLO":{"best":[{"x":-4,"y":9}]}}}`
 
 fn best(tab: BrowserTab) -> List<Text> { tab.texts(css(".best .points")) }
-
-fn open_with(saved: Str) -> BrowserTab {
-  tab = open_game()
-  tab.store(:local, slot, saved)
-  tab.reload()
-  tab
-}
 
 fn fly_strays(tab: BrowserTab) {
   draw_strays(tab)
