@@ -50,3 +50,16 @@ test "for someone who prefers less motion, the small loop holds still at the gre
   wait(500ms)
   expect is_cloud(color(tab, 554.0, 203.0, on: css(".best canvas")))
 }
+
+test "the small loop plays over and over, without being asked" {
+  tab = open_game()
+  draw_stem(tab)
+  blow(tab)
+
+  // It began as the flight ended, so these looks are at about 1, 5.5, 9.4 and 13.9 seconds.
+  for (pause, is_held) in [(500ms, false), (4s, true), (3400ms, false), (4s, true)] {
+    wait(pause)
+    expect is_cloud(color(tab, 554.0, 203.0, on: css(".best canvas"))) == is_held
+    expect is_cloud(color(tab, 235.0, 187.0, on: css(".best canvas"))) != is_held
+  }
+}

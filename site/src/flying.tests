@@ -1,6 +1,6 @@
 import test_tabs { css, wait }
 import ./player { blow, color, draw, draw_hi, draw_stem, draw_strays, is_cloud, is_coral, is_gold }
-import ./player { is_wicker, open_game, open_sky, sum, vapor }
+import ./player { canvas, is_wicker, on_screen, open_game, open_sky, sum, vapor }
 
 with test_tabs
 
@@ -105,4 +105,22 @@ test "a covered dot sparkles, and a missed one is left hollow" {
   blow(tab)
   expect is_gold(color(tab, 554.4, 175.0))
   expect not is_gold(color(tab, 656.4, 175.0)) and is_gold(color(tab, 660.9, 175.0))
+
+  // The marks are those of the announced tick, wherever the flight is rewound to.
+  tab.type("Rewind the flight", "0")
+  expect is_gold(color(tab, 554.4, 175.0))
+}
+
+test "the cloud moves with the wind while it blows" {
+  tab = open_game()
+  draw(tab, [(100, 60)])
+  tab.click("Let the wind blow")
+
+  // High up there's only the breeze, which goes 100 right and 4 up in 30 ticks.
+  wait(1600ms)
+  tick = tab.value("Rewind the flight").to_float() else panic("the clock shows a tick")
+  expect 30.0 <= tick <= 50.0
+  scale = on_screen(tab, 1.0)
+  expect is_cloud(tab.color_at(canvas, (100.0 + tick / 0.3) * scale, (58.0 - tick / 7.5) * scale))
+  expect not is_cloud(tab.color_at(canvas, 100.0 * scale, 58.0 * scale))
 }

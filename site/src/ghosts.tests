@@ -2,8 +2,10 @@ import json
 import test_tabs { BrowserTab, css, wait }
 import ./rules/logbook { Logbook }
 import ./rules/sky { Spot }
+import ./rules/vector { Vector }
 import ./rules/weather { Weather }
-import ./player { blow, color, draw_hi, draw_stem, draw_strays, is_mint, open_game, open_sky }
+import ./player { blow, color, colors, draw, draw_hi, draw_stem, draw_strays, is_mint }
+import ./player { open_game, open_sky }
 
 with test_tabs
 
@@ -103,4 +105,18 @@ test "the largest sky can be flown with a full set of ghosts" {
   blow(tab)
   expect ghosts(tab).size == 5 and ghosts(tab)[0] == "112"
   expect tab.is_visible("That was the day’s last balloon. Try a greeting of your own!")
+}
+
+test "each of the last five drawings is painted, and the one before them is gone" {
+  set_time_limit(2m)
+  tab = open_game()
+  tab.set_reduced_motion(true)
+  starts = List.filled_by(6, i => Vector { x: 100.0, y: 40.0 + 20.0 * F64(i) })
+  clear_sky = colors(tab, starts)
+  for flown in 1..=6 {
+    draw(tab, [(100, 20 + 20 * flown)])
+    blow(tab)
+    tab.click("Try again")
+    for i, seen in colors(tab, starts) { expect (seen != clear_sky[i]) == (flown - 5 <= i < flown) }
+  }
 }

@@ -1,5 +1,5 @@
 import test_tabs { css, open_tab, wait }
-import ./player { blow, color, draw_stem, is_cloud, open_game, open_sky }
+import ./player { blow, color, draw, draw_stem, is_cloud, open_game, open_sky, slot }
 
 with test_tabs
 
@@ -44,4 +44,16 @@ test "a link that breaks the rules is turned away" {
     expect tab.is_visible(torn) and tab.count(css("dialog")) == 0
     expect tab.texts(css("h2")) == ["Write HI"]
   }
+}
+
+test "a link is for the greeting that's open, and for the best that's on show" {
+  tab = open_game("/?sky=dawn&greeting=BO")
+  draw(tab, [(100, 60), (122, 60)])
+  blow(tab)
+  tab.click("Watch and share")
+  expect tab.value("Link to this animation").ends_with("?sky=dawn&greeting=BO&cloud=341s3e1s3o1s")
+
+  // Another window beats it, with one stray in place of three.
+  tab.store(:local, slot, `{"logbooks":{"dawn:BO":{"best":[{"x":33,"y":0}]}}}`)
+  expect tab.value("Link to this animation").ends_with("?sky=dawn&greeting=BO&cloud=1100")
 }

@@ -1,5 +1,5 @@
 import test_tabs { BrowserTab, css, wait }
-import ./player { open_game, vapor }
+import ./player { draw_strays, open_game, vapor }
 
 with test_tabs
 
@@ -42,4 +42,15 @@ test "a greeting that has been typed over can't be played by mistake" {
   expect tab.is_visible("Play in Thermal")
   tab.type("A name or a short greeting", "BOB")
   expect not tab.is_visible("Play in Thermal")
+}
+
+test "a greeting of your own keeps its drawing apart from the sky's" {
+  tab = open_game()
+  draw_strays(tab)
+  tab.click("Write your own")
+  _ = findings(tab, "BO")
+  tab.click("Play in First Light")
+  expect vapor(tab) == "Vapor 130 of 130"
+  tab.click("Back to HI")
+  expect vapor(tab) == "Vapor 127 of 130"
 }
