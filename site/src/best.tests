@@ -44,6 +44,18 @@ test "Improve puts the best drawing back on the easel, and Undo takes it off" {
   expect vapor(tab) == "Vapor 127 of 130"
 }
 
+test "Improve waits for a flight to end, so that it can't call off a new best" {
+  tab = open_game()
+  draw_strays(tab)
+  blow(tab)
+  tab.click("Try again")
+  draw_stem(tab)
+  tab.click("Let the wind blow")
+  expect tab.is_disabled("Improve")
+  wait(4s)
+  expect tab.is_enabled("Improve") and best(tab) == ["Your best: 10 of 41"]
+}
+
 test "for someone who prefers less motion, the small loop holds still at the greeting" {
   tab = open_game()
   tab.set_reduced_motion(true)

@@ -44,13 +44,13 @@ test "a greeting that has been typed over can't be played by mistake" {
   expect not tab.is_visible("Play in Thermal")
 }
 
-test "a greeting of your own keeps its drawing apart from the sky's" {
+test "each greeting in a sky keeps its own drawing, even if it's chosen while it's open" {
   tab = open_game()
   draw_strays(tab)
-  tab.click("Write your own")
-  _ = findings(tab, "BO")
-  tab.click("Play in First Light")
-  expect vapor(tab) == "Vapor 130 of 130"
-  tab.click("Back to HI")
-  expect vapor(tab) == "Vapor 127 of 130"
+  for (greeting, left) in [("HI", 127), ("BO", 130), ("HI", 127), ("BO", 130)] {
+    tab.click("Write your own")
+    _ = findings(tab, greeting)
+    tab.click("Play in First Light")
+    expect vapor(tab) == "Vapor {left} of 130"
+  }
 }

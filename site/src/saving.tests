@@ -49,6 +49,8 @@ test "a best that couldn't be saved is saved with the next flight" {
   tab.set_storage_full(true)
   draw_stem(tab)
   blow(tab)
+  expect tab.has_text(css("body"), "Your changes couldn't be saved on this device.")
+  tab.click("Dismiss")
   tab.set_storage_full(false)
   tab.click("Try again")
   fly_strays(tab)
