@@ -33,32 +33,69 @@ The brief left these open:
 
 ## The rules, and how they're kept
 
-**The wind is identical on every attempt.** Where a puff lands is a pure function of its starting
-pixel and the level, with no clock or chance, and the score is settled before the animation starts.
-It's tested that the frame rate and a hidden tab change nothing, and that what's shown at the
-announced tick is exactly what's scored.
+The proofs are about the functions in rules/. No proof says what a view draws, or that the page
+hands those functions the open puzzle. That's tested, in Chromium.
+
+**The wind is identical on every attempt.** It's proved that where a puff lands depends only on its
+starting pixel and the level, and that a sky always has the same wind, tick and vapor, whatever the
+greeting. The score is settled before the animation starts. It's proved that the track which is
+animated passes through the scored landing at the announced tick. The wind's arithmetic, picking a
+frame from the track, and that the frame rate and a hidden tab change nothing are only tested.
+
+**A sky never changes once it has shipped,** since bests and links hold a drawing and no score. This
+is only tested. rules/shipped.tests has what the first release gave for each sky's wind, tick, vapor
+and dots, for every letter, and for ten links. To change a sky, add a new one.
 
 **The score is the dots covered, minus the stray puffs, at the announced tick.** It's proved that
-an attempt is scored that way from where its puffs land. It's also proved that a dot counts once,
-that full marks go only to a whole greeting with no strays, that a puff which hits never costs a
-point, and that one which misses costs exactly one. Working out where a puff lands, and whether it's
-within 18 pixels of a dot, is only tested.
+an attempt is scored that way from where its puffs land, and that a puff reaches 18 pixels, give or
+take rounding. It's also proved that a dot counts once, that full marks go only to a whole greeting
+with no strays, that a puff which hits never costs a point, and that one which misses costs exactly
+one. It's proved that the puffs counted as strays are the ones picked out to be marked, that stars
+come at exactly 35%, 65% and 90%, and that the goals are the least scores which earn them.
 
 **Every greeting is traced backward first, and has to fit the sky and the vapor.** This is checked
 on every call that makes a level: at build time for the eight greetings, and in the browser for your
 own or a link's. The traced strokes are drawn with the player's pen and blown forward again. It's
 proved that no level exists without a drawing that's inside the sky, is within the vapor and scores
-full marks. The tracing, the lettering, and that a fair greeting isn't refused are only tested.
+full marks, and that this drawing is made from the strokes that the hints come from. The tracing,
+the lettering, the pen, and that a fair greeting isn't refused are only tested.
 
 **Vapor is limited.** It's proved that a drawing never holds more puffs than its vapor, and that
 nothing with more than the level's vapor is scored, whether it comes from the pen, storage or a link.
+It's proved that drawing adds a puff at the nearest pixel to each of the pen's points that's in the
+sky, in order, until the vapor runs out, and disturbs none that's there. The pen's spacing, the
+eraser's size, and that the easel gets the open sky's vapor are only tested.
+
+**Ghosts are the last five drawings.** It's proved that a flight puts its drawing first, keeps the
+four latest others in their order, and counts as one flight. Painting them is only tested.
 
 **The best result is never lost to a worse one.** It's proved that logging an attempt replaces the
-best just when there was none or the new one scores higher. Saving it is only tested.
+best just when there was none or the new one scores higher, that it leaves every other puzzle's
+logbook alone, and that the text which is saved reads back exactly. The compiler checks that the
+page writes to storage only by logging a flight. The browser's part is only tested, with a reload,
+two windows and a full storage.
 
-Everything else is only tested: ghosts, hints, links, Undo, the controls and what's painted. The
-page tests play in Chromium, and read back the figures and the canvas's pixels. Of the scenery, only
-the balloon's arrival and the currents have tests.
+**Damage to what's saved costs only the damaged part.** A puff that can't be read is left out of its
+drawing, which is then scored as it stands. It's proved that once the text has been split into
+logbooks and their parts, each logbook is read without regard to the others, and a best keeps every
+puff that can be read. The splitting, and mending the ghosts, are only tested.
+
+A best can still be lost in these ways:
+
+- The saved text can't be split up, since it isn't JSON or repeats a name. What couldn't be split
+  starts afresh. At the next flight, the old text is copied to the key `written-in-wind.unread`, or
+  to `written-in-wind.replaced` if some of it was read.
+- Storage is full, and no later flight is saved before the page closes. The page says that it
+  couldn't save.
+- Two windows save within a few milliseconds, or the browser is killed within a minute of a flight.
+
+**A link plays the drawing that was sent.** It's proved that a drawing which is spelled out for a
+link reads back puff for puff. The rest of the link, and turning away a bad one, are only tested.
+
+Everything else is only tested: earning hints, Undo, the controls and what's painted. The page tests
+read back the figures and the canvas's pixels. They look at the flight, the loop, the stars, a ghost,
+a hint and the feather in every sky. Of the scenery, only the balloon's arrival and the currents
+have tests.
 
 ## The code
 
@@ -66,8 +103,8 @@ It's all in site/src.
 
 | Folder | What's in it |
 |-|-|
-| rules/ | The wind, the score, lettering and levels, with their claims. It has no vars or views. |
-| state/ | What changes as you play, and what's saved |
+| rules/ | The wind, the score, lettering, levels and logbooks, with their claims. It has no vars or views. |
+| state/ | What changes as you play, and saving it |
 | paint/ | What goes on a canvas |
 | views/ | The markup |
 
