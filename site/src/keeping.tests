@@ -1,8 +1,60 @@
 // Nothing that the player has drawn is lost, unless they take it away themselves.
-import test_tabs
-import ./player { blow, draw_stem, draw_strays, open_game, open_sky, vapor }
+import test_tabs { BrowserTab }
+import ./player { blow, canvas, draw, draw_stem, draw_strays, open_game, open_sky, vapor }
 
 with test_tabs
+
+// Every way to change the drawing. Made in this order, each leaves so much of First Light's vapor.
+table Change | left: Int {
+  stroke     | 119
+  erase      | 123
+  try_again  | 130
+  arrow_keys | 128
+  improve    | 123
+  clear      | 130
+}
+
+fn make(tab: BrowserTab, change: Change) {
+  match change {
+    :stroke => draw(tab, [(100, 100), (202, 100)])
+    :erase => {
+      tab.click("Erase")
+      draw(tab, [(145, 100)])
+    }
+    :try_again => {
+      blow(tab)
+      tab.click("Try again")
+    }
+    :arrow_keys => {
+      tab.focus(canvas)
+      tab.key_down("shift")
+      tab.press("left")
+      tab.key_up("shift")
+    }
+    :improve => tab.click("Improve")
+    :clear => tab.click("Clear")
+  }
+
+  expect vapor(tab) == "Vapor {change.left} of 130"
+}
+
+test "every change can be undone in turn, whatever is done in another sky meanwhile" {
+  set_time_limit(2m)
+  tab = open_game()
+  for change in Change.all { make(tab, change) }
+  for change in reverse Change.all {
+    open_sky(tab, "Thermal")
+    draw(tab, [(100, 60)])
+    open_sky(tab, "First Light")
+    expect vapor(tab) == "Vapor {change.left} of 130" and tab.is_enabled("Undo")
+    tab.click("Undo")
+  }
+
+  expect vapor(tab) == "Vapor 130 of 130" and tab.is_disabled("Undo")
+  open_sky(tab, "Thermal")
+  tab.click("Undo")
+  expect vapor(tab) == "Vapor 225 of 230"
+}
 
 test "a drawing that Improve has replaced can be brought back after a look at another sky" {
   tab = open_game()
