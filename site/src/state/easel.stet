@@ -4,12 +4,14 @@ import ../rules/draft { Draft }
 import ../rules/pen { Pen }
 import ../rules/sky { Spot }
 import ../rules/vector { Vector }
-import ../rules/weather { Weather }
+import ../rules/weather { Puzzle, Weather }
 
 pub type Tool = pen | eraser
 
 // `hand` is the pointer that began the stroke, so that a second finger can't take it over.
 data Stroke { hand: Int, tool: Tool, pen: Pen, before: Draft }
+
+data Sheet { draft: Draft, history: undo.History<Draft> }
 
 pub var draft = Draft(Weather.dawn.vapor)
 pub var tool = Tool.pen
@@ -17,6 +19,10 @@ pub var pointer: Vector? = none
 
 var stroke: Stroke? = none
 var history = undo.History<Draft>.new()
+var puzzle_key = Weather.dawn.puzzle().key()
+
+// A look at another puzzle costs the player neither their drawing nor the way back to earlier ones.
+var shelf = Map<Text, Sheet>()
 
 pub live is_stroking = @stroke is not none
 pub live can_undo = @history.can_undo()
@@ -83,10 +89,14 @@ pub fn redraw(puffs: [Spot]) {
   })
 }
 
-// Puts another draft on the easel, and returns the one that was there.
-pub fn swap(next: Draft) -> Draft {
+// Shelves the work that's on the easel, and takes down this puzzle's.
+pub fn turn_to(puzzle: Puzzle) {
   finish_stroke()
-  @history.clear()
+  @shelf[@puzzle_key] = Sheet { draft: @draft, history: @history }
+  @puzzle_key = puzzle.key()
+  blank = Sheet { draft: Draft(puzzle.level.forecast.vapor), history: undo.History<Draft>.new() }
+  sheet = @shelf.swap_remove(@puzzle_key) else blank
+  @draft = sheet.draft
+  @history = sheet.history
   @tool = :pen
-  replace(edit @draft, next)
 }

@@ -2,7 +2,6 @@
 import ./easel
 import ./journal
 import ../rules/attempt { Attempt, fly }
-import ../rules/draft { Draft }
 import ../rules/flight { Flight }
 import ../rules/weather { Puzzle, Weather }
 import ../rules/wind { ticks_per_second }
@@ -20,9 +19,6 @@ pub var phase = Phase.drawing
 // The moment that's on show. It has no say in the score, which was settled at the launch.
 pub var tick = 0.0
 
-// A look at another sky doesn't cost the player the drawing that they've begun.
-var shelved = Map<Text, Draft>()
-
 pub live arrival = @puzzle.level.forecast.arrival
 pub live logbook = journal.logbook_of(@puzzle)
 pub live best = fly(@puzzle.level, @logbook.best)
@@ -35,8 +31,7 @@ pub live has_landed = @phase is :landed(_)
 pub fn open(next: Puzzle) {
   if next.key() == @puzzle.key() { return }
 
-  waiting = @shelved.get(next.key()) else Draft(next.level.forecast.vapor)
-  @shelved[@puzzle.key()] = easel.swap(waiting)
+  easel.turn_to(next)
   @puzzle = next
   back_to_drawing()
 }
