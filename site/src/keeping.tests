@@ -1,6 +1,6 @@
 // Nothing that the player has drawn is lost, unless they take it away themselves.
-import test_tabs { BrowserTab }
-import ./player { blow, canvas, draw, draw_stem, draw_strays, open_game, open_sky, vapor }
+import test_tabs { BrowserTab, wait }
+import ./player { blow, canvas, draw, draw_stem, draw_strays, open_game, open_sky, sum, vapor }
 
 with test_tabs
 
@@ -68,4 +68,16 @@ test "a drawing that Improve has replaced can be brought back after a look at an
   expect tab.is_enabled("Undo")
   tab.click("Undo")
   expect vapor(tab) == "Vapor 107 of 130"
+}
+
+test "a drawing outlasts a reload, before its flight or in the middle of it" {
+  tab = open_game()
+  draw_stem(tab)
+  tab.reload()
+  expect vapor(tab) == "Vapor 107 of 130"
+  tab.click("Let the wind blow")
+  wait(1s)
+  tab.reload()
+  blow(tab)
+  expect sum(tab) == "10 of 41 dots − 0 stray puffs = 10"
 }
