@@ -81,3 +81,53 @@ test "a drawing outlasts a reload, before its flight or in the middle of it" {
   blow(tab)
   expect sum(tab) == "10 of 41 dots − 0 stray puffs = 10"
 }
+
+test "after every kind of change, and after Undo, a reload leaves the drawing as it was" {
+  set_time_limit(2m)
+  tab = open_game()
+  for change in Change.all {
+    make(tab, change)
+    tab.reload()
+    expect vapor(tab) == "Vapor {change.left} of 130"
+  }
+
+  draw_strays(tab)
+  draw_stem(tab)
+  tab.click("Undo")
+  tab.reload()
+  expect vapor(tab) == "Vapor 127 of 130"
+}
+
+test "each puzzle's drawing is there on the next visit, whichever window made it" {
+  set_time_limit(2m)
+  (one, other) = (open_game(), open_game("/?sky=dawn&greeting=BO"))
+  draw_stem(one)
+  draw_strays(other)
+  open_sky(one, "Thermal")
+  draw(one, [(100, 60)])
+  one.close()
+  other.close()
+
+  tab = open_game("/?sky=dawn&greeting=BO")
+  expect vapor(tab) == "Vapor 127 of 130"
+  for (title, left) in [
+    ("Thermal", "229 of 230"), ("Crosswind", "200 of 200"), ("First Light", "107 of 130"),
+  ] {
+    open_sky(tab, title)
+    expect vapor(tab) == "Vapor {left}"
+  }
+}
+
+test "another window in the same puzzle doesn't disturb the drawing on this one's easel" {
+  set_time_limit(2m)
+  (one, other) = (open_game(), open_game())
+  draw_stem(one)
+  draw_strays(other)
+  open_sky(one, "Thermal")
+  open_sky(one, "First Light")
+  expect vapor(one) == "Vapor 107 of 130" and vapor(other) == "Vapor 127 of 130"
+
+  // The one that's kept is the one that was changed last.
+  one.reload()
+  expect vapor(one) == "Vapor 127 of 130"
+}
