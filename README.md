@@ -28,7 +28,8 @@ The brief left these open:
 - In the last four skies, the feather shows only part of the flight. Each flight earns a hint,
   which shows where one letter starts and doesn't affect the score.
 - A tie doesn't replace the best. Leaving a sky in mid-flight calls the flight off.
-- Flown drawings are kept in this browser. One that hasn't been flown is lost at a reload.
+- Each puzzle's best, ghosts and unfinished drawing are kept in this browser. If two windows draw in
+  one puzzle, the drawing that was changed last is kept. Undo goes back to when the page was opened.
 - A greeting can have A to Z, spaces, "!" and "?".
 
 ## The rules, and how they're kept
@@ -72,8 +73,8 @@ four latest others in their order, and counts as one flight. Painting them is on
 **The best result is never lost to a worse one.** It's proved that logging an attempt replaces the
 best just when there was none or the new one scores higher, that it leaves every other puzzle's
 logbook alone, and that the text which is saved reads back exactly. The compiler checks that the
-page writes to storage only by logging a flight. The browser's part is only tested, with a reload,
-two windows and a full storage.
+page writes the logbooks only by logging a flight, and that only state/journal and state/drafts use
+storage. The browser's part is only tested, with a reload, two windows and a full storage.
 
 **Damage to what's saved costs only the damaged part.** A puff that can't be read is left out of its
 drawing, which is then scored as it stands. It's proved that once the text has been split into
@@ -92,10 +93,10 @@ A best can still be lost in these ways:
 **A link plays the drawing that was sent.** It's proved that a drawing which is spelled out for a
 link reads back puff for puff. The rest of the link, and turning away a bad one, are only tested.
 
-Everything else is only tested: earning hints, Undo, the controls and what's painted. The page tests
-read back the figures and the canvas's pixels. They look at the flight, the loop, the stars, a ghost,
-a hint and the feather in every sky. Of the scenery, only the balloon's arrival and the currents
-have tests.
+Everything else is only tested: keeping an unfinished drawing, earning hints, Undo, the controls and
+what's painted. The page tests read back the figures and the canvas's pixels. They look at the
+flight, the loop, the stars, a ghost, a hint and the feather in every sky. Of the scenery, only the
+balloon's arrival and the currents have tests.
 
 ## The code
 

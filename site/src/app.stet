@@ -17,8 +17,9 @@ import ./views/stage { Stage }
 import ./views/toolbar { Toolbar }
 import ./views/verdict { Verdict }
 
-// Nothing on the page can write over a saved best, other than by logging a flight.
-claim never uses Storage.set except [journal.record]
+// Nothing on the page can write over the saved journal, other than by logging a flight. Records are
+// kept apart from it, as files, and package.stet says who may write those.
+claim never uses Storage.set except [journal.record, Storage.set_file]
 
 view Page() {
   <div class="page dark" on.keydown={keys.press(event)}>

@@ -1,5 +1,6 @@
 // The drawing that's in progress, and the hand that's making it.
 import extra/undo
+import ./drafts
 import ../rules/draft { Draft }
 import ../rules/pen { Pen }
 import ../rules/sky { Spot }
@@ -26,6 +27,18 @@ var shelf = Map<Text, Sheet>()
 
 pub live is_stroking = @stroke is not none
 pub live can_undo = @history.can_undo()
+
+// A sheet that hasn't been touched since the page opened takes the drawing from an earlier visit.
+task resume {
+  run while drafts.have_loaded
+  restart on @puzzle_key
+
+  if @draft.puffs.is_empty() and not @can_undo and not @is_stroking {
+    @draft.draw(drafts.puffs_of(@puzzle_key).map(puff => puff.point()))
+  }
+}
+
+fn save() { drafts.keep(@puzzle_key, @draft.puffs) }
 
 pub fn choose(next: Tool) { @tool = next }
 
@@ -70,12 +83,15 @@ pub fn leave() { @pointer = none }
 pub fn finish_stroke() {
   held = @stroke.take() else return
   apply(held.tool, held.pen.lift())
-  if @draft != held.before { @history.record(held.before) }
+  if @draft == held.before { return }
+
+  @history.record(held.before)
+  save()
 }
 
 pub fn undo_stroke() {
   finish_stroke()
-  @history.undo(edit @draft)
+  if @history.undo(edit @draft) { save() }
 }
 
 pub fn clear() { redraw([]) }
@@ -87,6 +103,8 @@ pub fn redraw(puffs: [Spot]) {
     it = Draft(it.vapor)
     it.draw(puffs.map(puff => puff.point()))
   })
+
+  save()
 }
 
 // Shelves the work that's on the easel, and takes down this puzzle's.

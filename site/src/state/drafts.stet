@@ -1,0 +1,22 @@
+// Keeps each puzzle's drawing in the browser, as it was last left on the easel.
+import json { Json }
+import storage
+import ../rules/sky { Spot }
+
+data SavedDraft { puffs: List<Spot> }
+SavedDraft is Json
+
+// Records outlast a crash, and take none of the little room that the journal has.
+live saved = storage.records<SavedDraft>("written-in-wind.drafts")
+
+pub live have_loaded = not @saved.is_loading
+
+pub fn puffs_of(puzzle_key: Str) -> List<Spot> { @saved.all.get(puzzle_key)?.puffs else [] }
+
+pub fn keep(puzzle_key: Str, puffs: [Spot]) {
+  if puffs.is_empty() {
+    @saved.remove(puzzle_key)
+  } else {
+    @saved.set(puzzle_key, SavedDraft { puffs })
+  }
+}
