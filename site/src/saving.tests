@@ -68,3 +68,19 @@ test "a greeting of your own has its own best" {
   tab.click("Back to HI")
   expect best(tab) == ["Your best: 2 of 41"]
 }
+
+test "a best that couldn't be saved isn't dropped when another window saves" {
+  set_time_limit(2m)
+  (one, other) = (open_game(), open_game("/?sky=noon"))
+  one.set_storage_full(true)
+  draw_stem(one)
+  blow(one)
+  one.click("Dismiss")
+  one.set_storage_full(false)
+  fly_strays(other)
+  one.click("Try again")
+  fly_strays(one)
+  one.reload()
+  other.reload()
+  expect best(one) == ["Your best: 10 of 41"] and best(other) == ["Your best: -3 of 81"]
+}
