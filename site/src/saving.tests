@@ -1,5 +1,8 @@
 import test_tabs { BrowserTab, css }
-import ./player { blow, draw_stem, draw_strays, open_game, open_sky, open_with, slot }
+import ./rules/attempt { fly }
+import ./rules/journal
+import ./rules/weather { Weather }
+import ./player { blow, draw, draw_stem, draw_strays, open_game, open_sky, open_with, slot }
 
 with test_tabs
 
@@ -83,4 +86,33 @@ test "a best that couldn't be saved isn't dropped when another window saves" {
   one.reload()
   other.reload()
   expect best(one) == ["Your best: 10 of 41"] and best(other) == ["Your best: -3 of 81"]
+}
+
+// The points of a sky's best, going by the saved journal and not by what a window shows.
+fn saved_best(tab: BrowserTab, weather: Weather) -> Int? {
+  saved = try journal.read(try tab.stored(:local, slot))
+  fly(weather.puzzle().level, saved.logbook_of(weather.puzzle()).best)?.points()
+}
+
+// Along the top of any sky, each puff is a stray.
+fn fly_for(tab: BrowserTab, points: Int) {
+  draw(tab, [(100, 20), (92 - 10 * points, 20)])
+  blow(tab)
+  tab.click("Try again")
+}
+
+test "once there's room, a flight saves the best of both windows, in one sky or in two" {
+  set_time_limit(2m)
+  (sky, theirs) = each((Weather.dawn, -1), (Weather.dawn, -4), (Weather.morning, -4))
+  (one, other) = (open_game(), open_game("/?sky={sky.name}"))
+  one.set_storage_full(true)
+  fly_for(one, -2)
+  one.set_storage_full(false)
+  fly_for(other, theirs)
+
+  // The flight that saves it all is in neither window's sky.
+  open_sky(one, "Thermal")
+  fly_for(one, -3)
+  expected = if sky == :dawn { [max(-2, theirs), max(-2, theirs), -3] } else { [-2, theirs, -3] }
+  expect [Weather.dawn, sky, Weather.noon].filter_map(flown => saved_best(one, flown)) == expected
 }
