@@ -116,3 +116,15 @@ test "once there's room, a flight saves the best of both windows, in one sky or 
   expected = if sky == :dawn { [max(-2, theirs), max(-2, theirs), -3] } else { [-2, theirs, -3] }
   expect [Weather.dawn, sky, Weather.noon].filter_map(flown => saved_best(one, flown)) == expected
 }
+
+test "saving goes on after a failure, even if the journal has been removed or spoiled meanwhile" {
+  set_time_limit(2m)
+  found: Text? = each(none, some("spoiled"))
+  tab = open_with(half_damaged)
+  tab.set_storage_full(true)
+  fly_for(tab, -2)
+  tab.set_storage_full(false)
+  tab.store(:local, slot, found)
+  fly_for(tab, -3)
+  expect saved_best(tab, :dawn) == 2 and tab.stored(:local, "{slot}.unread") == found
+}

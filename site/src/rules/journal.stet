@@ -35,6 +35,16 @@ fn recorded(take logbook: Logbook, puzzle: Puzzle, puffs: [Spot]) -> Logbook {
   logbook
 }
 
+// Takes in a logbook that couldn't be saved, without losing a best that has been saved since.
+pub fn Journal.take_in(edit self, puzzle: Puzzle, unsaved: Logbook) {
+  claim @logbook_of(puzzle) == unsaved.restored(puzzle.level, old @logbook_of(puzzle).best)
+  claim every key: Text {
+    key == puzzle.key() or @logbooks.get(key) == (old @logbooks).get(key)
+  }
+
+  @logbooks[puzzle.key()] = unsaved.restored(puzzle.level, @logbook_of(puzzle).best)
+}
+
 // This is none only if no logbooks can be made out in the text.
 pub fn read(text: Str) -> Journal? {
   claim if json.try_decode<Journal>(text) is some(sound) {

@@ -65,6 +65,24 @@ fn Logbook.is_beaten_by(self, level: Level, attempt: Attempt) -> Bool {
   attempt.points() > best.points()
 }
 
+// This logbook with a best that was kept somewhere else, unless its own has beaten that.
+pub fn Logbook.restored(self, level: Level, kept: [Spot]) -> Logbook {
+  claim result.recent == @recent and result.flights == @flights
+  spec is_beaten = can_fly(level, @best) and points(level, @best) > points(level, kept)
+  claim result.best == if can_fly(level, kept) and not is_beaten { kept } else { @best }
+
+  // Neither of the two gives way to a worse drawing.
+  claim if can_fly(level, kept) { points(level, result.best) >= points(level, kept) }
+  claim if can_fly(level, @best) { points(level, result.best) >= points(level, @best) }
+
+  // They're nearly always the same, and scoring them takes a while.
+  if kept == @best { return self }
+
+  rival = fly(level, kept) else return self
+  if fly(level, @best) is some(own) and own.points() > rival.points() { return self }
+  Logbook { ..self, best: kept }
+}
+
 // A saved logbook whose parts haven't been looked into.
 data Scraps { best: RawJson?, recent: RawJson?, flights: RawJson? }
 Scraps is Json

@@ -24,3 +24,11 @@ test "a saved best that has too many puffs doesn't stand in the way" {
   logbook.record(letter_l(), spots([(5, 5)]))
   expect logbook.best == spots([(5, 5)])
 }
+
+test "a best that was kept elsewhere is restored unless it's beaten, and a tie doesn't beat it" {
+  (one, another, two) = (spots([(251, 300)]), spots([(251, 205)]), spots([(251, 310)]))
+  expect Logbook().restored(letter_l(), one).best == one
+  expect Logbook { best: another }.restored(letter_l(), one).best == one
+  expect Logbook { best: two }.restored(letter_l(), one).best == two
+  expect Logbook { best: one }.restored(letter_l(), []).best == one
+}

@@ -5,8 +5,25 @@ import ../rules/logbook { Logbook }
 import ../rules/sky { Spot }
 import ../rules/weather { Puzzle }
 
-live saved = storage.slot("written-in-wind", Journal(), from_text: journal.read)
+const slot = "written-in-wind"
+
+live saved = storage.slot(slot, Journal(), from_text: journal.read)
+
+// The puzzles that have been flown since the last save that worked.
+var unsaved = Map<Text, Puzzle>()
 
 pub fn logbook_of(puzzle: Puzzle) -> Logbook { @saved.value.logbook_of(puzzle) }
 
-pub fn record(puzzle: Puzzle, puffs: [Spot]) { @saved.change(it => it.record(puzzle, puffs)) }
+pub fn record(puzzle: Puzzle, puffs: [Spot]) {
+  if @saved.has_failed { catch_up() }
+  @saved.change(it => it.record(puzzle, puffs))
+  if @saved.has_failed { @unsaved[puzzle.key()] = puzzle } else { @unsaved.clear() }
+}
+
+// A slot that has failed takes in no other window's save, and once there is one, `change` fails for
+// good so as not to erase it. So the two are joined here.
+fn catch_up() {
+  var newest = journal.read(Storage.get(:local, slot) else "") else copy @saved.value
+  for _, puzzle in @unsaved { newest.take_in(puzzle, @saved.value.logbook_of(puzzle)) }
+  @saved.set(newest)
+}
