@@ -128,3 +128,13 @@ test "saving goes on after a failure, even if the journal has been removed or sp
   fly_for(tab, -3)
   expect saved_best(tab, :dawn) == 2 and tab.stored(:local, "{slot}.unread") == found
 }
+
+// A browser writes its text storage to disk some seconds late, and a kill leaves the earlier text.
+test "a best outlasts a browser that's killed just after the flight" {
+  tab = open_game()
+  draw_stem(tab)
+  blow(tab)
+  tab.store(:local, slot, none, is_heard: false)
+  tab.reload()
+  expect best(tab) == ["Your best: 10 of 41"]
+}
