@@ -138,3 +138,25 @@ test "a best outlasts a browser that's killed just after the flight" {
   tab.reload()
   expect best(tab) == ["Your best: 10 of 41"]
 }
+
+test "whatever becomes of the saved journal, a best is still there, and a worse flight leaves it" {
+  set_time_limit(2m)
+  tab = open_game()
+  draw_stem(tab)
+  blow(tab)
+  tab.click("Try again")
+  sound = tab.stored(:local, slot) else panic("the flight was saved")
+  for found in [
+    // Another window saved at the same moment, with a lower best.
+    half_damaged,
+    sound.first_bytes(sound.size / 2),
+    sound.replace(`"logbooks":{`, `"logbooks":{"dawn:HI":{},`),
+    sound.replace(`"best"`, `"pest"`),
+  ] {
+    tab.store(:local, slot, found)
+    expect best(tab) == ["Your best: 10 of 41"]
+    fly_for(tab, -1)
+    tab.reload()
+    expect best(tab) == ["Your best: 10 of 41"]
+  }
+}
