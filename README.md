@@ -81,14 +81,23 @@ drawing, which is then scored as it stands. It's proved that once the text has b
 logbooks and their parts, each logbook is read without regard to the others, and a best keeps every
 puff that can be read. The splitting, and mending the ghosts, are only tested.
 
+If the text can't be split up, since it isn't JSON or repeats a name, what couldn't be split starts
+afresh. At the next flight, the old text is copied to the key `written-in-wind.unread`, or to
+`written-in-wind.replaced` if some of it was read. Nothing reads those back.
+
+**Each best has a spare copy,** in IndexedDB, which is written at every flight in its puzzle. So a
+best outlasts a killed browser, two windows that save at once, and text that can't be read, though
+ghosts may not. It's proved that the better of a logbook's best and its spare is the one that's
+picked, and likewise when a window that couldn't save catches up with another. Writing the spare and
+reading it back are only tested.
+
 A best can still be lost in these ways:
 
-- The saved text can't be split up, since it isn't JSON or repeats a name. What couldn't be split
-  starts afresh. At the next flight, the old text is copied to the key `written-in-wind.unread`, or
-  to `written-in-wind.replaced` if some of it was read.
-- Storage is full, and no later flight is saved before the page closes. The page says that it
-  couldn't save.
-- Two windows save within a few milliseconds, or the browser is killed within a minute of a flight.
+- Neither copy can be saved, and no later flight is saved before the page closes. The page says that
+  it couldn't save.
+- It has no spare, since its puzzle was last flown in a release that kept none, and the text is
+  damaged.
+- Two windows land flights in the same puzzle within a few milliseconds.
 
 **A link plays the drawing that was sent.** It's proved that a drawing which is spelled out for a
 link reads back puff for puff. The rest of the link, and turning away a bad one, are only tested.
