@@ -55,3 +55,15 @@ test "keys do nothing to the game while a dialog is open" {
   tab.press("escape")
   expect tab.count(css("dialog")) == 0 and tab.is_visible("Let the wind blow")
 }
+
+test "a mouse that leaves the sky doesn't move the pen in the middle of a stroke" {
+  tab = open_game()
+  tab.focus(canvas)
+  move_to(tab, 100, 100)
+  tab.key_down("shift")
+  tab.press("right")
+  tab.hover("How to play")
+  tab.press("right")
+  tab.key_up("shift")
+  expect vapor(tab) == "Vapor 127 of 130"
+}
