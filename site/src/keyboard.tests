@@ -67,3 +67,28 @@ test "a mouse that leaves the sky doesn't move the pen in the middle of a stroke
   tab.key_up("shift")
   expect vapor(tab) == "Vapor 127 of 130"
 }
+
+test "nothing that another pointer does changes a stroke that's made with the keys" {
+  tab = open_game(has_touch: true)
+  tab.focus(canvas)
+  for _ in 0..20 { tab.press("up") }
+  tab.key_down("shift")
+  tab.press("right")
+  for step in 0..7 {
+    match step {
+      0 => move_to(tab, 100, 400)
+      1 => tab.pointer_down()
+      2 => tab.pointer_up()
+      3 => tab.hover("How to play")
+      4 => tab.tap(canvas)
+      5 => tab.finger_down(canvas, 50.0, 50.0)
+      else => tab.cancel_touch()
+    }
+
+    tab.press("right")
+    expect vapor(tab) == "Vapor {127 - step} of 130"
+  }
+
+  tab.key_up("shift")
+  expect is_cloud(color(tab, 579.0, 99.0))
+}
