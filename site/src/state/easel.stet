@@ -42,8 +42,10 @@ fn save() { drafts.keep(@puzzle_key, @draft.puffs) }
 
 pub fn choose(next: Tool) { @tool = next }
 
+fn is_held_by_another(hand: Int) -> Bool { @stroke is some(held) and held.hand != hand }
+
 pub fn press(hand: Int, at: Vector) {
-  if @stroke is some(held) and held.hand != hand { return }
+  if is_held_by_another(hand) { return }
 
   finish_stroke()
   @pointer = at
@@ -52,7 +54,7 @@ pub fn press(hand: Int, at: Vector) {
 }
 
 pub fn move_to(hand: Int, at: Vector) {
-  if @stroke is some(held) and held.hand != hand { return }
+  if is_held_by_another(hand) { return }
 
   @pointer = at
   var held = @stroke else return
@@ -77,7 +79,9 @@ pub fn abandon(hand: Int) {
   if @stroke.take() is some(held) { @draft = held.before }
 }
 
-pub fn leave() { @pointer = none }
+pub fn leave(hand: Int) {
+  if not is_held_by_another(hand) { @pointer = none }
+}
 
 // Whatever else changes the draft calls this first, since a key can be pressed in mid-stroke.
 pub fn finish_stroke() {

@@ -23,7 +23,7 @@ pub view Stage() {
     on.pointermove={easel.move_to(event.id, position(event))}
     on.pointerup={easel.lift(event.id)}
     on.pointercancel={easel.abandon(event.id)}
-    on.pointerleave={easel.leave()}
+    on.pointerleave={easel.leave(event.id)}
     on.keydown={keys.steer(event)}
     on.keyup={if event.key == "Shift" { keys.lift() }}
     on.blur={keys.lift()}
