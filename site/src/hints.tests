@@ -1,5 +1,5 @@
 import test_tabs { BrowserTab, css }
-import ./player { blow, color, draw_strays, is_gold, move_to, open_game, open_sky }
+import ./player { blow, color, draw_strays, is_gold, move_to, open_game, open_sky, open_with }
 
 with test_tabs
 
@@ -49,4 +49,13 @@ test "in a later sky, the feather stops short" {
   // Along the top there's only the breeze, of 14 pixels a second. 60% of the flight is 3 seconds.
   move_to(tab, 480, 20)
   expect color(tab, 522.0, 17.0).r > 230 and color(tab, 550.0, 17.0).r < 150
+}
+
+test "the hint for an exclamation mark shows where its dot starts" {
+  tab = open_with(`{"logbooks":{"dusk:AHOY!":{"flights":5}}}`)
+  tab.set_reduced_motion(true)
+  open_sky(tab, "Whirlpool")
+  before = color(tab, 334.0, 487.0)
+  for _ in 0..5 { tab.click("Show where a letter starts") }
+  expect tab.is_disabled("Every letter is shown") and color(tab, 334.0, 487.0).g > before.g + 15
 }
