@@ -1,5 +1,9 @@
 import test_tabs { BrowserTab, css }
-import ./player { blow, color, draw_strays, is_gold, move_to, open_game, open_sky, open_with }
+import ./rules/level { Trace }
+import ./rules/vector { Vector }
+import ./rules/weather { Puzzle }
+import ./player { blow, color, colors, draw_strays, is_gold, move_to, open_game, open_sky }
+import ./player { open_with, slot }
 
 with test_tabs
 
@@ -58,4 +62,28 @@ test "the hint for an exclamation mark shows where its dot starts" {
   before = color(tab, 334.0, 487.0)
   for _ in 0..5 { tab.click("Show where a letter starts") }
   expect tab.is_disabled("Every letter is shown") and color(tab, 334.0, 487.0).g > before.g + 15
+}
+
+// The dots are painted over the hints, so this is where each stroke is furthest from them.
+fn clearest_places(trace: Trace, dots: [Vector]) -> List<Vector> {
+  trace.strokes.filter_map(stroke => stroke.max_by(point => {
+    dots.map(dot => dot.distance_to(point).to_int_clamped()).min() else 0
+  }))
+}
+
+test "every stroke of every letter is painted when its hint is asked for" {
+  set_time_limit(2m)
+  tab = open_game()
+  tab.set_reduced_motion(true)
+  for greeting in ["ABCDEF", "GHIJKL", "MNOPQR", "STUVWX", "YZ?!"] {
+    puzzle = Puzzle(:night, greeting)
+    tab.store(:local, slot, `{"logbooks":{"` + puzzle.key() + `":{"flights":6}}}`)
+    tab.visit("/?sky=night&greeting={greeting}")
+    for trace in puzzle.level.traces {
+      places = clearest_places(trace, puzzle.level.dots)
+      before = colors(tab, places)
+      tab.click("Show where a letter starts")
+      for i, seen in colors(tab, places) { expect seen.r > before[i].r + 15 }
+    }
+  }
 }
