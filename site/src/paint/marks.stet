@@ -9,6 +9,8 @@ import ../rules/score
 import ../rules/vector { Vector }
 
 const outline = "rgb(20 24 70 / 0.45)"
+const hint_band = "rgb(255 255 255 / 0.22)"
+const hint_dash = "rgb(255 255 255 / 0.85)"
 
 pub fn dots(brush: Brush, centers: [Vector]) {
   brush.discs(centers, 5.5, outline)
@@ -41,8 +43,13 @@ pub fn strays(brush: Brush, centers: [Vector]) { brush.discs(centers, 3.2, coral
 
 pub fn hints(brush: Brush, traces: [Trace]) {
   strokes = traces.flat_map(trace => trace.strokes)
-  brush.lines(strokes, 16.0, "rgb(255 255 255 / 0.22)")
+  brush.lines(strokes, 16.0, hint_band)
   brush.context.set_line_dash([5, 7])
-  brush.stroke(2.0, "rgb(255 255 255 / 0.85)")
+  brush.stroke(2.0, hint_dash)
   brush.context.set_line_dash(List<F64>())
+
+  // The dot of a "!" or a "?" is a stroke of one point, which makes no line.
+  taps = strokes.filter(stroke => stroke.size == 1).map(stroke => stroke[0])
+  brush.discs(taps, 8.0, hint_band)
+  brush.discs(taps, 2.0, hint_dash)
 }
