@@ -43,3 +43,11 @@ test "nothing that's clicked or typed at random breaks the page" {
   draw(tab, [(100, 100), (202, 100)])
   tab.run_random_steps(40)
 }
+
+test "a sky that's 300 pixels wide is painted down to its foot" {
+  tab = open_game()
+  tab.resize(316, 700)
+  tab.reload()
+  expect tab.bounding_box(canvas).width == 300.0
+  expect color(tab, 300.0, 520.0).a == 255
+}
