@@ -1,7 +1,8 @@
 import test_tabs { css }
 import ./paint/streamlines { streamlines }
+import ./rules/vector { Vector }
 import ./rules/weather { Weather }
-import ./player { canvas, color, draw, is_cloud, is_gold, open_game, open_sky, vapor }
+import ./player { canvas, color, colors, draw, is_cloud, is_gold, open_game, open_sky, vapor }
 
 with test_tabs
 
@@ -50,4 +51,17 @@ test "a sky that's 300 pixels wide is painted down to its foot" {
   tab.reload()
   expect tab.bounding_box(canvas).width == 300.0
   expect color(tab, 300.0, 520.0).a == 255
+}
+
+test "the sky is painted to every edge, at any size and zoom that the page opens at" {
+  set_time_limit(2m)
+  tab = open_game()
+  edges = [(5.0, 5.0), (995.0, 5.0), (5.0, 520.0), (995.0, 520.0), (500.0, 595.0)]
+
+  // Some of these give a canvas the width that it starts with, which is 300 or 1000.
+  for (width, pixel_ratio) in [(317, 1.0), (390, 3.0), (516, 2.0), (632, 0.5), (1920, 1.0)] {
+    tab.resize(width, 1000, pixel_ratio: pixel_ratio)
+    tab.reload()
+    expect colors(tab, edges.map(((x, y)) => Vector { x, y })).all(seen => seen.a == 255)
+  }
 }
