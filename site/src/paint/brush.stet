@@ -13,9 +13,10 @@ pub fn Brush.for_canvas(canvas: HTMLCanvasElement) -> Brush? {
 }
 
 pub fn Brush.sized(canvas: HTMLCanvasElement, width: Int) -> Brush? {
-  if canvas.width != width {
+  height = (width * sky.height).ceil_div(sky.width)
+  if canvas.width != width or canvas.height != height {
     canvas.width = width
-    canvas.height = (width * sky.height).ceil_div(sky.width)
+    canvas.height = height
   }
 
   context = try canvas.get_context("2d")
