@@ -5,7 +5,7 @@ import ./rules/sky { Spot }
 import ./rules/vector { Vector }
 import ./rules/weather { Weather }
 import ./player { blow, color, colors, draw, draw_hi, draw_stem, draw_strays, is_mint }
-import ./player { open_game, open_sky }
+import ./player { open_game, open_sky, slot }
 
 with test_tabs
 
@@ -119,4 +119,14 @@ test "each of the last five drawings is painted, and the one before them is gone
     tab.click("Try again")
     for i, seen in colors(tab, starts) { expect (seen != clear_sky[i]) == (flown - 5 <= i < flown) }
   }
+}
+
+test "if another window's flight takes this one's place, its ghost is the one that's painted" {
+  tab = open_game()
+  draw_stem(tab)
+  blow(tab)
+  tab.click("Try again")
+  expect is_mint(color(tab, 236.0, 189.0))
+  tab.store(:local, slot, `{"logbooks":{"dawn:HI":{"recent":[[{"x":100,"y":60}]],"flights":1}}}`)
+  expect ghosts(tab) == ["-1"] and not is_mint(color(tab, 236.0, 189.0))
 }
