@@ -130,3 +130,18 @@ test "if another window's flight takes this one's place, its ghost is the one th
   tab.store(:local, slot, `{"logbooks":{"dawn:HI":{"recent":[[{"x":100,"y":60}]],"flights":1}}}`)
   expect ghosts(tab) == ["-1"] and not is_mint(color(tab, 236.0, 189.0))
 }
+
+test "the ghosts that are painted are the ones that are saved, however those came to change" {
+  tab = open_game()
+  tab.set_reduced_motion(true)
+  starts = List.filled_by(3, i => Vector { x: 100.0, y: 40.0 + 20.0 * F64(i) })
+  clear_sky = colors(tab, starts)
+
+  // Each of these lists the rows that have a ghost.
+  saves: List<List<Int>> = [[0], [1], [1, 2], [1, 0], [], [2]]
+  for rows in saves {
+    recent = json.encode(rows.map(row => [Spot { x: 100, y: 40 + 20 * row }]))
+    tab.store(:local, slot, `{"logbooks":{"dawn:HI":{"recent":` + recent + `}}}`)
+    for row, seen in colors(tab, starts) { expect (seen != clear_sky[row]) == rows.has(row) }
+  }
+}
