@@ -3,22 +3,27 @@ import browser
 import ./brush { Brush }
 import ../rules/sky
 
-pub type Layer { canvas: HTMLCanvasElement, version: Text = "" }
+pub type Layer<T> { canvas: HTMLCanvasElement, subject: T? = none }
 
-pub fn Layer.new() -> Layer {
+pub fn Layer.new<T>() -> Layer<T> {
   canvas = document.create_element("canvas").as<HTMLCanvasElement>()
   Layer { canvas: canvas else panic("the browser made no canvas") }
 }
 
-// Calls `paint` only if the version or the size isn't the one that was last painted.
-pub fn Layer.update(edit self, target: Brush, version: Str, paint: fn(Brush)) {
+// Calls `paint` only if the subject or the size isn't the one that was last painted.
+pub fn Layer.update<T: Equal + Copy + Owned>(
+  edit self,
+  target: Brush,
+  subject: T,
+  paint: fn(Brush, T),
+) {
   width = target.context.canvas.width
-  if version == @version and width == @canvas.width { return }
+  if @subject == subject and width == @canvas.width { return }
 
   brush = Brush.sized(@canvas, width) else return
   brush.context.clear_rect(0, 0, sky.width, sky.height)
-  paint(brush)
-  @version = version
+  paint(brush, subject)
+  @subject = subject
 }
 
 pub fn Layer.show(self, target: Brush, opacity: F64 = 1.0) {

@@ -47,7 +47,7 @@ pub fn Logbook.record(edit self, level: Level, puffs: [Spot]) {
     every ghost in old @recent { @recent.has(ghost) }
   }
 
-  // Hints are earned by this count, and the ghosts are repainted when it changes.
+  // Hints are earned by this count.
   claim if can_fly(level, puffs) { @flights == min(old @flights + 1, u32.max_value()) }
 
   attempt = fly(level, puffs) else return

@@ -11,6 +11,8 @@ import ../paint/layer { Layer }
 import ../paint/marks
 import ../paint/scenery
 import ../paint/streamlines { streamlines }
+import ../rules/attempt { Attempt }
+import ../rules/weather { Weather }
 import ../state/easel
 import ../state/game
 import ../state/hints
@@ -18,6 +20,8 @@ import ../state/motion
 
 // Ghosts fade back once the wind is blowing, so that they don't crowd the greeting.
 const ghosts_in_flight = 0.4
+
+type GhostLayer = Layer<List<Attempt>>
 
 live wind_lines = streamlines(game.puzzle.level.forecast.wind)
 
@@ -28,26 +32,23 @@ live mood: Mood = match game.phase {
 }
 
 pub fn animate(canvas: HTMLCanvasElement) {
-  var sky_layer = Layer(), ghost_layer = Layer()
+  var sky_layer = Layer<Weather>.new(), ghost_layer = GhostLayer.new()
   loop {
     now = await Window.next_frame()
     brush = Brush.for_canvas(canvas) else return
-    sky_layer.update(brush, game.puzzle.weather.name, layer => paint_sky(layer))
+    sky_layer.update(brush, game.puzzle.weather, (layer, weather) => paint_sky(layer, weather))
     sky_layer.show(brush)
-
-    // The ghosts only change with the puzzle, or when another flight is logged.
-    version = "{game.puzzle.key()} {game.logbook.flights}"
-    ghost_layer.update(brush, version, layer => ghosts.paint(layer, game.ghosts))
+    ghost_layer.update(brush, game.ghosts, (layer, attempts) => ghosts.paint(layer, attempts))
     paint(brush, ghost_layer, motion.idle_seconds(now))
   }
 }
 
-fn paint_sky(brush: Brush) {
-  scenery.backdrop(brush, game.puzzle.weather)
+fn paint_sky(brush: Brush, weather: Weather) {
+  scenery.backdrop(brush, weather)
   currents.paint_lines(brush, @wind_lines)
 }
 
-fn paint(brush: Brush, ghost_layer: Layer, seconds: F64) {
+fn paint(brush: Brush, ghost_layer: GhostLayer, seconds: F64) {
   weather = game.puzzle.weather
   currents.paint_wisps(brush, @wind_lines, seconds)
   balloon.paint(brush, game.tick / F64(game.arrival), seconds, is_waving: @mood == :delighted)
@@ -60,7 +61,7 @@ fn paint(brush: Brush, ghost_layer: Layer, seconds: F64) {
   }
 }
 
-fn paint_drawing(brush: Brush, ghost_layer: Layer) {
+fn paint_drawing(brush: Brush, ghost_layer: GhostLayer) {
   marks.hints(brush, hints.shown)
   clouds.trail(brush, game.puzzle.weather, easel.draft.puffs.map(puff => puff.point()), 0.0)
 
@@ -74,13 +75,13 @@ fn paint_drawing(brush: Brush, ghost_layer: Layer) {
   }
 }
 
-fn paint_flight(brush: Brush, ghost_layer: Layer, launch: game.Launch) {
+fn paint_flight(brush: Brush, ghost_layer: GhostLayer, launch: game.Launch) {
   ghost_layer.show(brush, opacity: ghosts_in_flight)
   clouds.trail(brush, game.puzzle.weather, launch.flight.puffs_at(game.tick), game.tick)
   marks.dots(brush, game.puzzle.level.dots)
 }
 
-fn paint_result(brush: Brush, ghost_layer: Layer, launch: game.Launch) {
+fn paint_result(brush: Brush, ghost_layer: GhostLayer, launch: game.Launch) {
   puffs = launch.flight.puffs_at(game.tick)
   ghost_layer.show(brush, opacity: ghosts_in_flight)
   clouds.trail(brush, game.puzzle.weather, puffs, game.tick)
