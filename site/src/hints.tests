@@ -3,7 +3,7 @@ import ./rules/level { Trace }
 import ./rules/vector { Vector }
 import ./rules/weather { Puzzle }
 import ./player { blow, color, colors, draw_strays, is_gold, move_to, open_game, open_sky }
-import ./player { open_with, slot }
+import ./player { canvas, on_screen, open_with, slot, sum }
 
 with test_tabs
 
@@ -86,4 +86,14 @@ test "every stroke of every letter is painted when its hint is asked for" {
       for i, seen in colors(tab, places) { expect seen.r > before[i].r + 15 }
     }
   }
+}
+
+test "the feather's ring isn't gold where a puff would just miss" {
+  tab = open_game()
+  tab.point_at(canvas, on_screen(tab, 240.4), on_screen(tab, 170.4))
+  top_of_ring = colors(tab, [138.8, 139.3, 139.8].map(y => Vector { x: 550.0, y }))
+  tab.pointer_down()
+  tab.pointer_up()
+  blow(tab)
+  expect sum(tab) == "0 of 41 dots − 1 stray puff = -1" and not top_of_ring.any(is_gold)
 }
