@@ -1,7 +1,9 @@
 import test_tabs { BrowserTab, css }
-import ./rules/level { Trace }
+import ./rules/level { Level, Trace }
+import ./rules/score
+import ./rules/sky { Spot }
 import ./rules/vector { Vector }
-import ./rules/weather { Puzzle }
+import ./rules/weather { Puzzle, Weather }
 import ./player { blow, color, colors, draw_strays, is_gold, move_to, open_game, open_sky }
 import ./player { canvas, on_screen, open_with, slot, sum }
 
@@ -96,4 +98,42 @@ test "the feather's ring isn't gold where a puff would just miss" {
   tab.pointer_up()
   blow(tab)
   expect sum(tab) == "0 of 41 dots − 1 stray puff = -1" and not top_of_ring.any(is_gold)
+}
+
+const nudge = Vector { x: 0.4, y: 0.4 }
+
+// A pixel whose puff hits or strays, as asked, though one from a nudge away would do the opposite.
+fn borderline(level: Level, is_hit: Bool) -> Spot {
+  for start in level.answer {
+    for aside in -25..=25 {
+      spot = Spot.at(start.x + aside, start.y) else continue
+      nudged = level.forecast.wind.carry(spot.point() + nudge, level.forecast.arrival)
+      if score.is_stray(level.forecast.landing(spot), level.dots) != is_hit
+          and score.is_stray(nudged, level.dots) == is_hit {
+        return spot
+      }
+    }
+  }
+
+  panic("a dot's reach has to end somewhere")
+}
+
+test "in each sky that has a ring, it's gold just when the puff would hit" {
+  set_time_limit(2m)
+  tab = open_game()
+  for weather in Weather.all.filter(weather => weather.sight == 100) {
+    open_sky(tab, weather.title)
+    level = weather.puzzle().level
+    for is_hit in [true, false] {
+      spot = borderline(level, is_hit)
+      pointer = spot.point() + nudge
+      tab.point_at(canvas, on_screen(tab, pointer.x), on_screen(tab, pointer.y))
+
+      // This looks across the ring, on the side that's away from the nearest dot.
+      landing = level.forecast.landing(spot)
+      dot = level.dots.min_by(dot => dot.distance_to(landing).to_int_clamped()) else landing
+      ring = [17.5, 18.0, 18.5].map(out => landing.toward(dot, -out / landing.distance_to(dot)))
+      expect colors(tab, ring).any(is_gold) == is_hit
+    }
+  }
 }
