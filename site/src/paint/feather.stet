@@ -3,15 +3,16 @@ import browser
 import ./brush { Brush }
 import ./palette { gold }
 import ../rules/score
+import ../rules/sky { Spot }
 import ../rules/vector { Vector }
 import ../rules/weather { Puzzle }
 
 const ticks_between_beads = 5
 
-pub fn paint(brush: Brush, puzzle: Puzzle, from: Vector) {
+pub fn paint(brush: Brush, puzzle: Puzzle, from: Spot) {
   forecast = puzzle.level.forecast
   ticks = forecast.arrival * puzzle.weather.sight / 100
-  track = forecast.wind.track(from, ticks)
+  track = forecast.wind.track(from.point(), ticks)
   brush.discs(track.chunks(ticks_between_beads).map(part => part[0]), 1.7, "white")
 
   // In the later skies, the feather stops short and leaves the rest to be guessed.

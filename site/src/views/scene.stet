@@ -12,6 +12,7 @@ import ../paint/marks
 import ../paint/scenery
 import ../paint/streamlines { streamlines }
 import ../rules/attempt { Attempt }
+import ../rules/sky { Spot }
 import ../rules/weather { Weather }
 import ../state/easel
 import ../state/game
@@ -70,7 +71,7 @@ fn paint_drawing(brush: Brush, ghost_layer: GhostLayer) {
   marks.dots(brush, game.puzzle.level.dots)
   at = easel.pointer else return
   match easel.tool {
-    :pen => feather.paint(brush, game.puzzle, at)
+    :pen => if Spot.near(at) is some(spot) { feather.paint(brush, game.puzzle, spot) }
     :eraser => marks.eraser(brush, at)
   }
 }
