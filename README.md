@@ -9,6 +9,20 @@ write it crooked, upwind, and let the air put it straight just as the visitors a
 
 It's written in Stet, whose pages are experimental. It has been tried only in Chromium.
 
+## Questions for the owner
+
+- **Should a link say how long its drawing is?** Of the links that a chat app cuts short, one in
+  four still plays, with part of the drawing and a wrong score. A count would catch that in new
+  links.
+- **Should leaving in mid-flight count as a flight?** Today it's called off, with no score, ghost or
+  best, and the drawing stays on the easel. It could be logged at the launch instead.
+- **Should the page list your own greetings?** Their bests are kept, but the only way back to one is
+  to type it again or use its address. None is ever removed, and each takes up to 45 KB of about 5
+  MB.
+- **Should there be a Redo?** A stroke that's undone can't be brought back.
+- **Should a save that was set aside be read back?** The first release set aside all the logbooks if
+  one puff was damaged. Those bests are still under `written-in-wind.unread`, and aren't shown.
+
 ## How to play
 
 Pick one of eight skies, and draw with a mouse, a finger, or Shift and the arrow keys. Arrows show
@@ -27,9 +41,10 @@ The brief left these open:
   out of the sky, so a score can be negative. Stars come at 35%, 65% and 90% of the dots.
 - In the last four skies, the feather shows only part of the flight. Each flight earns a hint,
   which shows where one letter starts and doesn't affect the score.
-- A tie doesn't replace the best. Leaving a sky in mid-flight calls the flight off.
+- A tie doesn't replace the best.
 - Each puzzle's best, ghosts and unfinished drawing are kept in this browser. If two windows draw in
   one puzzle, the drawing that was changed last is kept. Undo goes back to when the page was opened.
+  A stroke that's begun in the moment before the kept drawing has loaded replaces it.
 - A greeting can have A to Z, spaces, "!" and "?".
 
 ## The rules, and how they're kept
@@ -59,13 +74,15 @@ on every call that makes a level: at build time for the eight greetings, and in 
 own or a link's. The traced strokes are drawn with the player's pen and blown forward again. It's
 proved that no level exists without a drawing that's inside the sky, is within the vapor and scores
 full marks, and that this drawing is made from the strokes that the hints come from. The tracing,
-the lettering, the pen, and that a fair greeting isn't refused are only tested.
+the lettering, the pen and painting the hints are only tested. Nothing proves that a fair greeting
+is accepted, and one is refused if the traced drawing misses a single dot, as "WXYZ?!" does at
+night.
 
 **Vapor is limited.** It's proved that a drawing never holds more puffs than its vapor, and that
-nothing with more than the level's vapor is scored, whether it comes from the pen, storage or a link.
-It's proved that drawing adds a puff at the nearest pixel to each of the pen's points that's in the
-sky, in order, until the vapor runs out, and disturbs none that's there. The pen's spacing, the
-eraser's size, and that the easel gets the open sky's vapor are only tested.
+nothing with more than the level's vapor is scored, whether it comes from the pen, storage or a
+link. It's proved that drawing adds a puff at the nearest pixel to each of the pen's points that's
+in the sky, in order, until the vapor runs out, and disturbs none that's there. The pen's spacing,
+the eraser's size, and that the easel gets the open sky's vapor are only tested.
 
 **Ghosts are the last five drawings.** It's proved that a flight puts its drawing first, keeps the
 four latest others in their order, and counts as one flight. Painting them is only tested.
@@ -99,8 +116,9 @@ A best can still be lost in these ways:
   damaged.
 - Two windows land flights in the same puzzle within a few milliseconds.
 
-**A link plays the drawing that was sent.** It's proved that a drawing which is spelled out for a
-link reads back puff for puff. The rest of the link, and turning away a bad one, are only tested.
+**A whole link plays the drawing that was sent.** It's proved that a drawing which is spelled out
+for a link reads back puff for puff. The rest of the link, and turning away a bad one, are only
+tested. One that's cut off between two puffs can't be told from a shorter drawing.
 
 Everything else is only tested: keeping an unfinished drawing, earning hints, Undo, the controls and
 what's painted. The page tests read back the figures and the canvas's pixels. They look at the
