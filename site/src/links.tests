@@ -1,4 +1,4 @@
-import test_tabs { css, open_tab, wait }
+import test_tabs { BrowserTab, css, open_tab, wait }
 import ./player { blow, color, draw, draw_stem, is_cloud, open_game, open_sky, slot }
 
 with test_tabs
@@ -56,4 +56,29 @@ test "a link is for the greeting that's open, and for the best that's on show" {
   // Another window beats it, with one stray in place of three.
   tab.store(:local, slot, `{"logbooks":{"dawn:BO":{"best":[{"x":33,"y":0}]}}}`)
   expect tab.value("Link to this animation").ends_with("?sky=dawn&greeting=BO&cloud=1100")
+}
+
+// The link from Watch and share, without its site.
+fn shared_address(tab: BrowserTab) -> Text {
+  tab.click("Watch and share")
+  (_, query) = tab.value("Link to this animation").cut('?')
+  "/?{query else panic("a link has a query")}"
+}
+
+test "a link that has lost its last few characters is torn, and plays nothing" {
+  tab = open_game()
+  for puff in [(236, 189), (208, 251), (182, 325)] { draw(tab, [puff]) }
+  blow(tab)
+  link = shared_address(tab)
+  tab.visit(link)
+  expect tab.is_visible("They scored 5 of 41.") and not tab.is_visible(torn)
+  for lost in 1..=4 {
+    tab.visit(link.first_bytes(link.size - lost))
+    expect tab.is_visible(torn) and tab.count(css("dialog")) == 0
+  }
+}
+
+test "a link of the old form still plays" {
+  tab = open_game("/?sky=dawn&greeting=HI&cloud=7c5t6g7r5ma5")
+  expect tab.is_visible("They scored 5 of 41.") and not tab.is_visible(torn)
 }
