@@ -1,4 +1,6 @@
 import test_tabs { BrowserTab, css, open_tab, wait }
+import ./rules/postcard
+import ./rules/weather { Puzzle, Weather }
 import ./player { blow, color, draw, draw_stem, is_cloud, open_game, open_sky, slot }
 
 with test_tabs
@@ -81,4 +83,24 @@ test "a link that has lost its last few characters is torn, and plays nothing" {
 test "a link of the old form still plays" {
   tab = open_game("/?sky=dawn&greeting=HI&cloud=7c5t6g7r5ma5")
   expect tab.is_visible("They scored 5 of 41.") and not tab.is_visible(torn)
+}
+
+test "a link plays only when it's whole, and is torn if it's cut anywhere in its drawing" {
+  set_time_limit(3m)
+  (weather, greeting, size, score) =
+    each((Weather.dawn, "HI", 89, "41 of 41"), (Weather.night, "OH HI?", 12, "7 of 74"))
+  puzzle = Puzzle(weather, greeting)
+  link = "/" + postcard.query(puzzle, puzzle.level.answer[..size])
+  tab = open_game(link)
+  expect tab.is_visible("They scored {score}.") and not tab.is_visible(torn)
+
+  // A visit is slow, so the cuts between these are left to rules/postcard.tests.
+  for length in 1..link.size {
+    if 50 < length < link.size - 4 { continue }
+
+    cut = link.first_bytes(length)
+    tab.visit(cut)
+    expect tab.count(css("dialog")) == 0
+    if cut.contains("&cloud=") { expect tab.is_visible(torn) }
+  }
 }

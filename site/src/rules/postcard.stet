@@ -54,4 +54,10 @@ pub fn decode(text: Str) -> List<Spot>? {
 // A friend gets the drawing that was sent, puff for puff.
 pub proof fn reads_back(puffs: [Spot]) { claim decode(encode(puffs)) == puffs }
 
+// Nobody is shown part of a drawing, wherever its link is cut.
+pub proof fn no_cut_plays(puffs: [Spot], cut: Str) {
+  require encode(puffs).starts_with(cut) and 0 < cut.size < encode(puffs).size
+  claim decode(cut) is none
+}
+
 fn number(high: u8, low: u8) -> Int? { (try digits.find(high)) * 32 + (try digits.find(low)) }

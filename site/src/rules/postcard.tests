@@ -1,4 +1,5 @@
 import ./fixtures { spots }
+import ./weather { Weather }
 
 test "a drawing reads back exactly" (puffs: List<Spot>) {
   expect decode(encode(puffs)) == some(puffs)
@@ -12,4 +13,15 @@ test "a link spells out its puzzle and its drawing" {
 
 test "a drawing that's cut short, misspelled or outside the sky isn't read" {
   expect decode(each("1100v8i", "110z", "11é", "v9io", "v8ip")) is none
+}
+
+test "no cut of a full-marks link holds a drawing" {
+  (weather, greeting) = each((Weather.dawn, "HI"), (Weather.night, "OH HI?"))
+  puzzle = Puzzle(weather, greeting)
+  link = query(puzzle, puzzle.level.answer)
+  for length in 1..=link.size {
+    (_, cloud) = link.first_bytes(length).cut_text("&cloud=")
+    puffs = decode(cloud else "") else []
+    expect puffs == if length == link.size { puzzle.level.answer } else { [] }
+  }
 }
