@@ -11,9 +11,6 @@ It's written in Stet, whose pages are experimental. It has been tried only in Ch
 
 ## Questions for the owner
 
-- **Should a link say how long its drawing is?** Of the links that a chat app cuts short, one in
-  four still plays, with part of the drawing and a wrong score. A count would catch that in new
-  links.
 - **Should leaving in mid-flight count as a flight?** Today it's called off, with no score, ghost or
   best, and the drawing stays on the easel. It could be logged at the launch instead.
 - **Should the page list your own greetings?** Their bests are kept, but the only way back to one is
@@ -116,9 +113,15 @@ A best can still be lost in these ways:
   damaged.
 - Two windows land flights in the same puzzle within a few milliseconds.
 
-**A whole link plays the drawing that was sent.** It's proved that a drawing which is spelled out
-for a link reads back puff for puff. The rest of the link, and turning away a bad one, are only
-tested. One that's cut off between two puffs can't be told from a shorter drawing.
+**A link plays the drawing that was sent, or none.** Its drawing comes last, and begins with a count
+of its puffs, as in `cloud=x3-7c5t6g7r5ma5`. Cut anywhere in that, it gets the "torn by the wind"
+warning, and cut earlier, it at most opens a puzzle. It's proved that a drawing which is spelled out
+for a link reads back puff for puff, and that no shorter start of that text reads as a drawing. The
+rest of the link, and the warning, are only tested. A link with a character changed may spell
+another drawing.
+
+Old links have no count, and it's proved that their drawings still read back. One of those that's
+cut between two puffs can't be told from a shorter drawing.
 
 Everything else is only tested: keeping an unfinished drawing, earning hints, Undo, the controls and
 what's painted. The page tests read back the figures and the canvas's pixels. They look at the

@@ -69,7 +69,8 @@ test "an old link plays in its own sky's wind, and shows the score that it had" 
   tab = open_game()
   for sent in old_links {
     (puzzle, attempt) = (puzzle_of(sent), attempt_of(sent))
-    tab.visit("/" + postcard.query(puzzle, attempt.puffs))
+    greeting = sent.greeting.replace(" ", "%20").replace("?", "%3F")
+    tab.visit("/?sky={sent.sky}&greeting={greeting}&cloud={sent.cloud}")
     expect tab.is_visible("They scored {sent.points} of {sent.dots}.")
     wait_for_greeting(puzzle.weather)
     expect bare(tab, large_loop, attempt.landings).is_empty()

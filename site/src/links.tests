@@ -53,11 +53,12 @@ test "a link is for the greeting that's open, and for the best that's on show" {
   draw(tab, [(100, 60), (122, 60)])
   blow(tab)
   tab.click("Watch and share")
-  expect tab.value("Link to this animation").ends_with("?sky=dawn&greeting=BO&cloud=341s3e1s3o1s")
+  expect tab.value("Link to this animation")
+    .ends_with("?sky=dawn&greeting=BO&cloud=x3-341s3e1s3o1s")
 
   // Another window beats it, with one stray in place of three.
   tab.store(:local, slot, `{"logbooks":{"dawn:BO":{"best":[{"x":33,"y":0}]}}}`)
-  expect tab.value("Link to this animation").ends_with("?sky=dawn&greeting=BO&cloud=1100")
+  expect tab.value("Link to this animation").ends_with("?sky=dawn&greeting=BO&cloud=x1-1100")
 }
 
 // The link from Watch and share, without its site.

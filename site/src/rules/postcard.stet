@@ -20,7 +20,19 @@ spec fn spells(text: [u8], puffs: [Spot]) -> Bool {
   text.size == 4 * puffs.size and every i, puff in puffs { puff_at(text, 4 * i) == puff }
 }
 
-fn encode(puffs: [Spot]) -> Text {
+// The count of puffs comes first, so that a link which is cut short can't pass for a shorter
+// drawing. Old links have no count, and "x" isn't a digit, so it can't pass for one of those
+// either.
+fn encode(puffs: [Spot]) -> Text { "x{puffs.size}-{spell(puffs)}" }
+
+pub fn decode(text: Str) -> List<Spot>? {
+  counted = text.strip_prefix("x") else return read_spelling(text)
+  (count, some(spelling)) = counted.cut('-') else return none
+  puffs = try read_spelling(spelling)
+  if count.to_int() == puffs.size { puffs } else { none }
+}
+
+fn spell(puffs: [Spot]) -> Text {
   claim spells(result, puffs)
 
   var text = ""
@@ -35,7 +47,7 @@ fn encode(puffs: [Spot]) -> Text {
   text
 }
 
-pub fn decode(text: Str) -> List<Spot>? {
+fn read_spelling(text: Str) -> List<Spot>? {
   claim if result is some(puffs) { spells(text, puffs) }
   claim if result is none and text.size % 4 == 0 {
     any i in 0..text.size / 4 { puff_at(text, 4 * i) is none }
@@ -53,6 +65,9 @@ pub fn decode(text: Str) -> List<Spot>? {
 
 // A friend gets the drawing that was sent, puff for puff.
 pub proof fn reads_back(puffs: [Spot]) { claim decode(encode(puffs)) == puffs }
+
+// So does someone who opens an old link.
+pub proof fn old_form_reads_back(puffs: [Spot]) { claim decode(spell(puffs)) == puffs }
 
 // Nobody is shown part of a drawing, wherever its link is cut.
 pub proof fn no_cut_plays(puffs: [Spot], cut: Str) {

@@ -8,11 +8,15 @@ test "a drawing reads back exactly" (puffs: List<Spot>) {
 test "a link spells out its puzzle and its drawing" {
   puzzle = Puzzle(:night, "OH HI?")
   expect query(puzzle, spots([(33, 0), (1000, 600)]))
-    == "?sky=night&greeting=OH%20HI%3F&cloud=1100v8io"
+    == "?sky=night&greeting=OH%20HI%3F&cloud=x2-1100v8io"
 }
 
 test "a drawing that's cut short, misspelled or outside the sky isn't read" {
   expect decode(each("1100v8i", "110z", "11é", "v9io", "v8ip")) is none
+}
+
+test "a drawing with more or fewer puffs than its count isn't read" {
+  expect decode(each("x2-1100", "x1-1100v8io", "x-1100", "x1100", "x1-110z")) is none
 }
 
 test "no cut of a full-marks link holds a drawing" {
