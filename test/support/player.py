@@ -1,0 +1,93 @@
+"""A player whose browser is slow to read what's kept, or refuses to."""
+import contextlib
+import json
+
+import chromium
+from chromium import expect_soon
+
+# This runs before the page does. The address's fragment names the trouble, until mend() ends it.
+TROUBLE = """
+let trouble = location.hash.slice(1), held = [];
+window.mend = () => { trouble = ""; held.splice(0).forEach(release => release()); };
+window.busy = 0;
+
+const open = IDBFactory.prototype.open, transaction = IDBDatabase.prototype.transaction;
+const refuse = () => { throw new DOMException("refused by the test", "UnknownError"); };
+const count = (work, ends) => {
+  busy++;
+  for (const end of ends) work.addEventListener(end, event => event.isTrusted && busy--);
+  return work;
+};
+
+IDBFactory.prototype.open = function (...args) {
+  if (trouble == "no_storage") refuse();
+  const request = count(open.apply(this, args), ["success", "error"]);
+  request.addEventListener("success", event => {
+    if (trouble != "slow") return;
+    event.stopImmediatePropagation();
+    held.push(() => request.dispatchEvent(new Event("success")));
+  });
+  return request;
+};
+
+IDBDatabase.prototype.transaction = function (stores, mode, ...rest) {
+  if (trouble == "no_reading" && mode != "readwrite") refuse();
+  return count(transaction.call(this, stores, mode, ...rest), ["complete", "abort"]);
+};
+"""
+
+# Waits until the page has had nothing to do with IndexedDB for a few frames.
+SETTLE = """(async () => {
+  for (let quiet = 0; quiet < 3; quiet = busy ? 0 : quiet + 1) await new Promise(requestAnimationFrame);
+})()"""
+
+# In First Light, this leaves 23 puffs, which score 10.
+STEM = [(236, 189), (208, 251), (182, 325), (174, 394)]
+THREE_PUFFS = [(100, 60), (122, 60)]
+
+
+class Player:
+    def __init__(self, tab):
+        self.tab = tab
+        tab.call("Page.addScriptToEvaluateOnNewDocument", source=TROUBLE)
+
+    def open(self, trouble=""):
+        self.tab.visit(f"/?sky=dawn#{trouble}")
+        expect_soon(lambda: self.text(".vapor span") != "", True)
+        self.settle()
+
+    def settle(self):
+        self.tab.run(SETTLE)
+
+    def mend(self):
+        self.tab.run("mend()")
+        self.settle()
+
+    def text(self, selector):
+        return self.tab.run(f"document.querySelector({json.dumps(selector)})?.innerText ?? ''")
+
+    def expect_vapor(self, left, total=130):
+        expect_soon(lambda: self.text(".vapor span"), f"Vapor {left} of {total}")
+
+    def click(self, label):
+        buttons = "[...document.querySelectorAll('button')]"
+        self.tab.run(f"{buttons}.find(it => it.innerText.startsWith({json.dumps(label)})).click()")
+        self.settle()
+
+    def mouse(self, event, point):
+        box = self.tab.run("document.querySelector('#sky').getBoundingClientRect().toJSON()")
+        x, y = (box[axis] + at * box["width"] / 1000 for axis, at in zip("xy", point))
+        self.tab.call("Input.dispatchMouseEvent", type=event, x=x, y=y, button="left", clickCount=1)
+
+    def draw(self, points):
+        self.mouse("mousePressed", points[0])
+        for point in points[1:]:
+            self.mouse("mouseMoved", point)
+        self.mouse("mouseReleased", points[-1])
+        self.settle()
+
+
+@contextlib.contextmanager
+def new_player():
+    with chromium.open_tab() as tab:
+        yield Player(tab)
