@@ -45,6 +45,8 @@ SETTLE = """(async () => {
 STEM = [(236, 189), (208, 251), (182, 325), (174, 394)]
 THREE_PUFFS = [(100, 60), (122, 60)]
 
+SHIFT = 8
+
 
 class Player:
     def __init__(self, tab):
@@ -85,6 +87,16 @@ class Player:
             self.mouse("mouseMoved", point)
         self.mouse("mouseReleased", points[-1])
         self.settle()
+
+    def draw_with_keys(self):
+        self.tab.run("document.querySelector('#sky').focus()")
+        self.tab.call("Input.dispatchKeyEvent", type="keyDown", key="ArrowLeft", modifiers=SHIFT)
+        self.tab.call("Input.dispatchKeyEvent", type="keyUp", key="Shift")
+        self.settle()
+
+    def await_verdict(self):
+        expect_soon(lambda: self.text(".verdict .sum") != "", True)
+        return self.text(".verdict .sum")
 
 
 @contextlib.contextmanager
