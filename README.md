@@ -4,7 +4,7 @@ The cloud folk want to greet a passing balloon, but the wind stretches whatever 
 write it crooked, upwind, and let the air put it straight just as the visitors arrive.
 
     stet run --watch    # serves it at http://127.0.0.1:8080
-    stet test           # the page's tests need Chromium
+    stet test --scripts # the page's tests need Chromium, and the script in test/ needs Python
     stet release        # writes the site to site/dist
 
 It's written in Stet, whose pages are experimental. It has been tried only in Chromium.
@@ -41,7 +41,6 @@ The brief left these open:
 - A tie doesn't replace the best.
 - Each puzzle's best, ghosts and unfinished drawing are kept in this browser. If two windows draw in
   one puzzle, the drawing that was changed last is kept. Undo goes back to when the page was opened.
-  A stroke that's begun in the moment before the kept drawing has loaded replaces it.
 - A greeting can have A to Z, spaces, "!" and "?".
 
 ## The rules, and how they're kept
@@ -122,6 +121,12 @@ another drawing.
 
 Old links have no count, and it's proved that their drawings still read back. One of those that's
 cut between two puffs can't be told from a shorter drawing.
+
+**Opening the page never costs a kept drawing.** Nothing is saved over one that hasn't been read.
+Whatever is drawn in the moment before it loads is added after it, as far as the vapor goes, and
+Undo takes that back. If the browser refuses the read, the player can still draw, and is told that
+the new drawing isn't saved. This is only tested, by test/opening.py, which holds back or refuses
+the read in a real Chromium.
 
 Everything else is only tested: keeping an unfinished drawing, earning hints, Undo, the controls and
 what's painted. The page tests read back the figures and the canvas's pixels. They look at the

@@ -4,6 +4,7 @@
 A page test always waits for IndexedDB, and can't have it refuse a read, so this drives Chromium.
 """
 import sys
+from concurrent.futures import ThreadPoolExecutor
 
 sys.dont_write_bytecode = True
 sys.path.insert(0, sys.path[0] + "/support")
@@ -94,26 +95,25 @@ CHANGES = {
 }
 
 
-def no_change_costs_a_drawing_that_has_not_been_read(player):
+def no_change_costs_a_drawing_that_has_not_been_read(player, trouble):
     # This gives Improve a best to bring back.
     player.open()
     for _ in try_again(player):
         pass
 
-    for trouble in ["slow", "no_reading", "no_storage"]:
-        for change, puffs in CHANGES.items():
-            print(" ", trouble, change.__name__, flush=True)
-            player.click("Clear")
-            player.draw(STEM)
-            player.open(trouble)
-            for _ in change(player):
-                player.mend()
+    for change, puffs in CHANGES.items():
+        print(trouble, change.__name__, flush=True)
+        player.click("Clear")
+        player.draw(STEM)
+        player.open(trouble)
+        for _ in change(player):
+            player.mend()
 
-            # A read that was refused isn't tried again, so the two drawings never meet.
-            player.expect_vapor((107 if trouble == "slow" else 130) - puffs)
-            player.settle()
-            player.open()
-            player.expect_vapor(107 - puffs if trouble == "slow" else 107)
+        # A read that was refused isn't tried again, so the two drawings never meet.
+        player.expect_vapor((107 if trouble == "slow" else 130) - puffs)
+        player.settle()
+        player.open()
+        player.expect_vapor(107 - puffs if trouble == "slow" else 107)
 
 
 def the_kept_drawing_has_first_call_on_the_vapor(player):
@@ -148,13 +148,21 @@ def the_player_is_told_if_their_drawing_cannot_be_kept(player):
         expect_soon(lambda: "be saved on this device" in player.text("body"), True)
 
 
-for test in [
-    a_quick_stroke_is_added_to_the_kept_drawing,
-    no_change_costs_a_drawing_that_has_not_been_read,
-    the_kept_drawing_has_first_call_on_the_vapor,
-    a_quick_stroke_is_kept_where_there_was_no_drawing,
-    the_player_is_told_if_their_drawing_cannot_be_kept,
-]:
-    print(test.__name__, flush=True)
+def run(test, *arguments):
     with new_player() as player:
-        test(player)
+        test(player, *arguments)
+
+
+# Most of the time goes in waiting, so the tests run side by side.
+with ThreadPoolExecutor(3) as pool:
+    runs = [
+        pool.submit(run, no_change_costs_a_drawing_that_has_not_been_read, "slow"),
+        pool.submit(run, no_change_costs_a_drawing_that_has_not_been_read, "no_reading"),
+        pool.submit(run, no_change_costs_a_drawing_that_has_not_been_read, "no_storage"),
+        pool.submit(run, a_quick_stroke_is_added_to_the_kept_drawing),
+        pool.submit(run, the_kept_drawing_has_first_call_on_the_vapor),
+        pool.submit(run, a_quick_stroke_is_kept_where_there_was_no_drawing),
+        pool.submit(run, the_player_is_told_if_their_drawing_cannot_be_kept),
+    ]
+    for each in runs:
+        each.result()

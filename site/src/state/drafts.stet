@@ -9,7 +9,8 @@ SavedDraft is Json
 // Records outlast a crash, and take none of the little room that the journal has.
 live saved = storage.records<SavedDraft>("written-in-wind.drafts")
 
-pub live have_loaded = not @saved.is_loading
+pub live are_refused = @saved.is_unavailable
+pub live have_loaded = not @saved.is_loading and not @are_refused
 
 pub fn puffs_of(puzzle_key: Str) -> List<Spot> { @saved.all.get(puzzle_key)?.puffs else [] }
 

@@ -1,5 +1,6 @@
 // The drawing that's in progress, and the hand that's making it.
 import extra/undo
+import widgets/toasts
 import ./drafts
 import ../rules/draft { Draft }
 import ../rules/pen { Pen }
@@ -25,20 +26,44 @@ var puzzle_key = Weather.dawn.puzzle().key()
 // A look at another puzzle costs the player neither their drawing nor the way back to earlier ones.
 var shelf = Map<Text, Sheet>()
 
+// The puzzles whose sheets have taken in the kept drawing. No other sheet may be saved over it.
+var resumed = Set<Text>()
+
 pub live is_stroking = @stroke is not none
 pub live can_undo = @history.can_undo()
+pub live can_resume = drafts.have_loaded and not @is_stroking
 
-// A sheet that hasn't been touched since the page opened takes the drawing from an earlier visit.
-task resume {
-  run while drafts.have_loaded
-  restart on @puzzle_key
+// A sheet takes the drawing from an earlier visit, unless it has been worked on since it last did.
+pub fn resume() {
+  if not @can_resume { return }
 
-  if @draft.puffs.is_empty() and not @can_undo and not @is_stroking {
-    @draft.draw(drafts.puffs_of(@puzzle_key).map(puff => puff.point()))
-  }
+  is_touched = @can_undo or not @draft.puffs.is_empty()
+  if is_touched and @resumed.has(@puzzle_key) { return }
+
+  take_in(drafts.puffs_of(@puzzle_key))
+  @resumed.add(@puzzle_key)
+  if is_touched { save() }
 }
 
-fn save() { drafts.keep(@puzzle_key, @draft.puffs) }
+// The kept drawing comes first. Whatever was drawn before it loaded follows, as one step of Undo.
+fn take_in(kept: [Spot]) {
+  if kept.is_empty() { return }
+
+  early = @draft.puffs.filter(puff => not kept.has(puff))
+  @draft = Draft(@draft.vapor)
+  @draft.draw(kept.map(puff => puff.point()))
+  @history.clear()
+  @history.change(edit @draft, it => it.draw(early.map(puff => puff.point())))
+}
+
+fn save() {
+  if @resumed.has(@puzzle_key) { drafts.keep(@puzzle_key, @draft.puffs) }
+}
+
+task warn_of_refusal {
+  await until drafts.are_refused and @can_undo and not @resumed.has(@puzzle_key)
+  toasts.show("Your drawing couldn’t be saved on this device.", kind: :warning)
+}
 
 pub fn choose(next: Tool) { @tool = next }
 

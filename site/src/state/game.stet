@@ -36,6 +36,14 @@ pub fn open(next: Puzzle) {
   back_to_drawing()
 }
 
+// This waits out a flight, or Try again would clear a kept drawing that the player hasn't seen.
+task resume_drawing {
+  restart on @puzzle.key()
+
+  await until @is_drawing and easel.can_resume
+  easel.resume()
+}
+
 pub fn release() {
   if not @is_drawing { return }
 
