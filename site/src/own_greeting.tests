@@ -54,3 +54,17 @@ test "each greeting in a sky keeps its own drawing, even if it's chosen while it
     expect vapor(tab) == "Vapor {left} of 130"
   }
 }
+
+test "a greeting is offered if one more puff covers the dot that its strokes miss" {
+  tab = open_game()
+  tab.click("Write your own")
+  _ = findings(tab, "WXYZ?!")
+  expect tab.is_visible("Play in Starry Night")
+
+  found = findings(tab, "Zoe")
+  expect found[0] == "Needs 149 vapor, and there’s only 130"
+    and found[2] == "Needs 124 of 230 vapor"
+  expect found[7] == "Needs 146 of 400 vapor"
+  tab.click("Play in Starry Night")
+  expect tab.texts(css("h2")) == ["Write ZOE"]
+}
