@@ -1,4 +1,5 @@
 import ./fixtures { letter_l, spots, steady }
+import ./weather { Weather }
 import ./wind { Current }
 
 fn blowing(current: Current) -> Forecast {
@@ -32,4 +33,70 @@ test "a greeting that the wind would tear is refused" {
 test "a greeting that can't be lettered is refused" {
   expect Level("", steady) fails Refusal.misprint(:blank)
   expect Level("L8", steady) fails Refusal.misprint(:unknown_letter('8'))
+}
+
+// The plainest way to write a greeting: its traced strokes, and then a puff for each dot that they
+// miss, from where that dot traces back to. This is none if any of that is outside the sky.
+fn plain_drawing(letters: [Letter], forecast: Forecast) -> (List<Spot>, List<Spot>)? {
+  strokes = try puffs_along(letters.map(letter => forecast.trace(letter)))
+  landings = strokes.map(puff => forecast.landing(puff))
+  var extras = List<Spot>()
+  for dot in lettering.dots_of(letters) {
+    if landings.all(landing => landing.distance_to(dot) > 18.0) {
+      extras.push(try Spot.near(forecast.wind.trace_back(dot, forecast.arrival)))
+    }
+  }
+
+  (strokes, extras)
+}
+
+// Returns how many puffs the greeting needed besides its strokes, if it's fair.
+fn expect_accepted_if_fair(greeting: Str, forecast: Forecast) -> Int {
+  letters = lettering.lay_out(greeting, forecast.banner) catch _ { return 0 }
+  dots = lettering.dots_of(letters)
+  (strokes, extras) = plain_drawing(letters, forecast) else return 0
+  drawing = strokes + extras
+  if forecast.score(dots, drawing).points() < dots.size { return 0 }
+
+  // It has no vapor to spare, and it may ask for no puff that isn't in that drawing.
+  level = Level(greeting, Forecast { ..forecast, vapor: drawing.size })
+  expect level.answer.all(puff => drawing.has(puff)) and strokes.all(puff => level.answer.has(puff))
+  for i, letter in letters {
+    traced = forecast.trace(letter).strokes
+    hinted = level.traces[i].strokes
+    expect hinted[..traced.size] == traced
+
+    // Each letter's own hint is enough to cover it.
+    own_dots = lettering.dots_of([letter])
+    expect forecast.score(own_dots, puffs_along([level.traces[i]]) else []).covered == own_dots.size
+  }
+
+  needed = level.answer.size
+  expect Level(greeting, Forecast { ..forecast, vapor: needed - 1 }) fails Refusal.too_much_vapor(
+    needed
+  )
+  extras.size
+}
+
+const alphabet = "ABCDEFGHIJKLMNOPQRSTUVWXYZ!?"
+
+type LetterIndex = Int where 0 <= it < 28
+type Spelling = List<LetterIndex> where 1 <= it.size <= 7
+
+test "a fair greeting is accepted, in any sky" (weather: Weather, spelling: Spelling) {
+  _ = expect_accepted_if_fair(spelling.map(i => alphabet[i..i + 1]).join(""), weather.forecast())
+}
+
+// The eight skies seldom stretch a stroke that far, and this eddy often does.
+test "a fair greeting is accepted, however many dots its strokes miss" {
+  set_time_limit(2m)
+  var extras = List<Int>()
+  for spin in [2.0, 3.0, 4.0] {
+    for i in 0..alphabet.size - 1 {
+      whirl = blowing(:eddy(500.0, 340.0, 200.0, spin))
+      extras.push(expect_accepted_if_fair(alphabet[i..i + 2], whirl))
+    }
+  }
+
+  expect extras.count(count => count == 1) >= 3 and extras.count(count => count > 1) >= 3
 }
