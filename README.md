@@ -67,12 +67,14 @@ come at exactly 35%, 65% and 90%, and that the goals are the least scores which 
 
 **Every greeting is traced backward first, and has to fit the sky and the vapor.** This is checked
 on every call that makes a level: at build time for the eight greetings, and in the browser for your
-own or a link's. The traced strokes are drawn with the player's pen and blown forward again. It's
-proved that no level exists without a drawing that's inside the sky, is within the vapor and scores
-full marks, and that this drawing is made from the strokes that the hints come from. The tracing,
-the lettering, the pen and painting the hints are only tested. Nothing proves that a fair greeting
-is accepted, and one is refused if the traced drawing misses a single dot, as "WXYZ?!" does at
-night.
+own or a link's. The traced strokes are drawn with the player's pen and blown forward again. A dot
+that they miss gets an extra puff, from where it traces back to, if that's in the sky and covers it.
+The puff counts in the vapor that's needed, and is a pink ring in its letter's hint.
+
+It's proved that no level exists without a drawing that's inside the sky, is within the vapor and
+scores full marks, and that this drawing is made from the strokes and extra puffs that the hints
+come from. The tracing, the lettering, the pen and painting the hints are only tested. So is that a
+greeting which can be written in this way is accepted.
 
 **Vapor is limited.** It's proved that a drawing never holds more puffs than its vapor, and that
 nothing with more than the level's vapor is scored, whether it comes from the pen, storage or a

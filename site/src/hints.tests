@@ -5,7 +5,7 @@ import ./rules/sky { Spot }
 import ./rules/vector { Vector }
 import ./rules/weather { Puzzle, Weather }
 import ./player { blow, color, colors, draw_strays, is_gold, move_to, open_game, open_sky }
-import ./player { canvas, on_screen, open_with, slot, sum }
+import ./player { canvas, draw, on_screen, open_with, slot, sum, vapor }
 
 with test_tabs
 
@@ -136,4 +136,46 @@ test "in each sky that has a ring, it's gold just when the puff would hit" {
       expect colors(tab, ring).any(is_gold) == is_hit
     }
   }
+}
+
+// Whether a pink ring is painted around a point.
+fn is_ringed(tab: BrowserTab, x: F64, y: F64) -> Bool {
+  around = [(7.0, 0.0), (-7.0, 0.0), (0.0, 7.0), (0.0, -7.0)]
+  colors(tab, around.map(((across, down)) => Vector { x: x + across, y: y + down }))
+    .all(seen => seen.r > 200 and seen.g < 160 and seen.b > 190)
+}
+
+const ring_advice = "Add one more puff in each pink ring."
+
+test "ZOE can be written in full from its hints, whose extra puff shows over the cloud" {
+  set_time_limit(3m)
+  tab = open_with(`{"logbooks":{"night:ZOE":{"flights":3}}}`)
+  tab.visit("/?sky=night&greeting=ZOE")
+  for _ in 0..3 { tab.click("Show where a letter starts") }
+  scale = on_screen(tab, 1.0)
+  for stroke in Puzzle(:night, "ZOE").level.traces.flat_map(trace => trace.strokes) {
+    for i, point in stroke {
+      tab.point_at(canvas, point.x * scale, point.y * scale)
+      if i == 0 { tab.pointer_down() }
+    }
+
+    tab.pointer_up()
+  }
+
+  expect vapor(tab) == "Vapor 255 of 400" and is_ringed(tab, 318.0, 456.0)
+  draw(tab, [(318, 456)])
+  blow(tab)
+  expect sum(tab) == "50 of 50 dots − 0 stray puffs = 50"
+}
+
+test "an extra puff is shown with its own letter's hint" {
+  tab = open_with(`{"logbooks":{"night:WXYZ?!":{"flights":2}}}`)
+  tab.visit("/?sky=night&greeting=WXYZ%3F!")
+  tab.click("Show where a letter starts")
+  expect not is_ringed(tab, 336.0, 463.0) and not tab.is_visible(ring_advice)
+  tab.click("Show where a letter starts")
+  expect is_ringed(tab, 336.0, 463.0) and tab.is_visible(ring_advice)
+  draw(tab, [(336, 463)])
+  blow(tab)
+  expect sum(tab) == "2 of 82 dots − 0 stray puffs = 2"
 }

@@ -6,11 +6,14 @@ import ./palette { coral, gold }
 import ../rules/draft
 import ../rules/level { Trace }
 import ../rules/score
+import ../rules/sky { Spot }
 import ../rules/vector { Vector }
 
 const outline = "rgb(20 24 70 / 0.45)"
 const hint_band = "rgb(255 255 255 / 0.22)"
 const hint_dash = "rgb(255 255 255 / 0.85)"
+const casing = "#141846"
+const extra_ring = "#ff8cf0"
 
 pub fn dots(brush: Brush, centers: [Vector]) {
   brush.discs(centers, 5.5, outline)
@@ -52,4 +55,11 @@ pub fn hints(brush: Brush, traces: [Trace]) {
   taps = strokes.filter(stroke => stroke.size == 1).map(stroke => stroke[0])
   brush.discs(taps, 8.0, hint_band)
   brush.discs(taps, 2.0, hint_dash)
+}
+
+// A hint's extra puff lies on one of its strokes, so it needs a mark that shows over a cloud.
+pub fn extras(brush: Brush, puffs: [Spot]) {
+  brush.circles(puffs.map(puff => puff.point()), 7.0)
+  brush.stroke(5.5, casing)
+  brush.stroke(2.5, extra_ring)
 }

@@ -1,7 +1,7 @@
 // A level is a greeting that has been traced back through a wind, and found to be possible.
 import ./lettering { Banner, Letter, Misprint }
 import ./pen
-import ./score { Score, judge }
+import ./score { Score, is_covered, judge }
 import ./sky { Spot }
 import ./vector { Vector }
 import ./wind { Wind }
@@ -12,8 +12,8 @@ const trace_gap = 5.0
 // `arrival` is the tick at which the balloon comes, and the sky is scored.
 pub data Forecast { wind: Wind, arrival: Size, vapor: Size, banner: Banner }
 
-// The strokes that the wind will bend into one letter.
-pub data Trace { strokes: List<List<Vector>> }
+// The strokes that the wind will bend into one letter, and a puff for each dot that they miss.
+pub data Trace { strokes: List<List<Vector>>, extras: List<Spot> = [] }
 
 pub type Refusal = misprint(Misprint) | outside_sky | too_much_vapor(needed: Int) | torn_apart
 
@@ -22,7 +22,8 @@ pub type Level {
   pub readonly forecast: Forecast,
   pub readonly dots: List<Vector>,
   pub readonly traces: List<Trace>,
-  // The puffs that a pen leaves along the traces. Being Spots, they're all in the sky.
+  // The puffs that a pen leaves along the traces, and their extras. Being Spots, they're in the
+  // sky.
   pub readonly answer: List<Spot>,
 }
   // Nobody is ever set a greeting that can't be written in full with the vapor that they have.
@@ -47,6 +48,24 @@ fn Forecast.trace(self, letter: Letter) -> Trace {
   }
 }
 
+// Where the wind pulls two puffs far apart, a dot can fall between them. This gives each such dot a
+// puff of its own in its letter's trace, if that would cover it.
+fn Forecast.fill_gaps(self, edit traces: List<Trace>, letters: [Letter], drawn: [Spot]) {
+  var landings = drawn.map(puff => @landing(puff))
+  for i, letter in letters {
+    for dot in lettering.dots_of([letter]) {
+      if is_covered(dot, landings) { continue }
+
+      puff = Spot.near(@wind.trace_back(dot, @arrival)) else continue
+      landing = @landing(puff)
+      if is_covered(dot, [landing]) {
+        traces[i].extras.push(puff)
+        landings.push(landing)
+      }
+    }
+  }
+}
+
 // The only way to make a level. It traces the greeting back, draws the result with the player's own
 // pen, and then lets the wind blow that forward to see that it scores full marks.
 pub fn Level.new(greeting: Str, forecast: Forecast) -> Level fails Refusal {
@@ -62,10 +81,17 @@ pub fn Level.new(greeting: Str, forecast: Forecast) -> Level fails Refusal {
   dots = lettering.dots_of(letters)
   if dots.is_empty() { fail Refusal.misprint(:blank) }
 
-  traces = letters.map(letter => forecast.trace(letter))
-  answer = puffs_along(traces) else fail Refusal.outside_sky
+  var traces = letters.map(letter => forecast.trace(letter))
+  var answer = puffs_along(traces) else fail Refusal.outside_sky
+  var earned = forecast.score(dots, answer)
+  if earned.covered < dots.size {
+    forecast.fill_gaps(edit traces, letters, answer)
+    answer = puffs_along(traces) else fail Refusal.outside_sky
+    earned = forecast.score(dots, answer)
+  }
+
   if answer.size > forecast.vapor { fail Refusal.too_much_vapor(answer.size) }
-  if forecast.score(dots, answer).points() != dots.size { fail Refusal.torn_apart }
+  if earned.points() != dots.size { fail Refusal.torn_apart }
 
   Level { greeting, forecast, dots, traces, answer }
 }
@@ -78,5 +104,5 @@ fn puffs_along(traces: [Trace]) -> List<Spot>? {
     for point in pen.trail(stroke) { puffs.push(try Spot.near(point)) }
   }
 
-  puffs
+  puffs + traces.flat_map(trace => trace.extras)
 }

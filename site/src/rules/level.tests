@@ -62,9 +62,7 @@ fn expect_accepted_if_fair(greeting: Str, forecast: Forecast) -> Int {
   level = Level(greeting, Forecast { ..forecast, vapor: drawing.size })
   expect level.answer.all(puff => drawing.has(puff)) and strokes.all(puff => level.answer.has(puff))
   for i, letter in letters {
-    traced = forecast.trace(letter).strokes
-    hinted = level.traces[i].strokes
-    expect hinted[..traced.size] == traced
+    expect level.traces[i].strokes == forecast.trace(letter).strokes
 
     // Each letter's own hint is enough to cover it.
     own_dots = lettering.dots_of([letter])
@@ -87,14 +85,15 @@ test "a fair greeting is accepted, in any sky" (weather: Weather, spelling: Spel
   _ = expect_accepted_if_fair(spelling.map(i => alphabet[i..i + 1]).join(""), weather.forecast())
 }
 
-// The eight skies seldom stretch a stroke that far, and this eddy often does.
+// The eight skies seldom stretch a stroke that far, and this pair of eddies often does.
 test "a fair greeting is accepted, however many dots its strokes miss" {
   set_time_limit(2m)
   var extras = List<Int>()
-  for spin in [2.0, 3.0, 4.0] {
+  for spin in [-0.85, -0.95] {
+    wind = Wind { currents: [:eddy(200.0, 0.0, 735.0, spin), :eddy(800.0, 600.0, 735.0, spin)] }
+    rack = Forecast { ..steady, wind, banner: Banner { ..steady.banner, height: 100.0 } }
     for i in 0..alphabet.size - 1 {
-      whirl = blowing(:eddy(500.0, 340.0, 200.0, spin))
-      extras.push(expect_accepted_if_fair(alphabet[i..i + 2], whirl))
+      extras.push(expect_accepted_if_fair(alphabet[i..i + 2], rack))
     }
   }
 

@@ -10,6 +10,7 @@ live taken = @asked_for.get(game.puzzle.key()) else 0
 live traces = game.puzzle.level.traces
 
 pub live shown: List<Trace> = @traces[..min(@free + @taken, @traces.size)]
+pub live extras = @shown.flat_map(trace => trace.extras)
 pub live are_all_shown = @shown.size == @traces.size
 pub live can_ask = not @are_all_shown and @taken < game.logbook.flights
 

@@ -33,6 +33,7 @@ pub view Briefing() {
     if weather.sight < 100 {
       <p>"Here the feather shows only {weather.sight}% of the flight."</p>
     }
+    if not hints.extras.is_empty() { <p>"Add one more puff in each pink ring."</p> }
     <ul class="goals" aria-label="Points for each star">
       for i, points in score.star_points(level.dots.size) key i {
         <li><Stars count={i + 1}/>" {points}"</li>
