@@ -1,5 +1,6 @@
-import test_tabs { css, wait }
-import ./player { canvas, color, draw_strays, is_cloud, move_to, open_game, sum, vapor }
+import test_tabs { BrowserTab, css, wait }
+import ./rules/vector { Vector }
+import ./player { canvas, color, colors, draw_strays, is_cloud, move_to, open_game, sum, vapor }
 
 with test_tabs
 
@@ -91,4 +92,30 @@ test "nothing that another pointer does changes a stroke that's made with the ke
 
   tab.key_up("shift")
   expect is_cloud(color(tab, 579.0, 99.0))
+}
+
+const sides = [Vector { x: 1.0 }, Vector { x: -1.0 }, Vector { y: 1.0 }, Vector { y: -1.0 }]
+
+// Whether there's a wide ring around a point, bright for a dark sky and edged dark for a cloud.
+fn is_marked(tab: BrowserTab, x: F64, y: F64) -> Bool {
+  ring = sides.map(side => Vector { x, y } + side * 12.0)
+  edge = sides.map(side => Vector { x, y } + side * 15.5)
+  seen = colors(tab, ring + edge)
+  seen[..4].all(it => it.r < 150 and it.g > 200 and it.b > 200) and seen[4..].all(it => it.g < 110)
+}
+
+test "the pen's place is marked while the keys steer it, and Shift draws from there" {
+  tab = open_game("/?sky=night")
+  tab.focus(canvas)
+  tab.press("left")
+  tab.press("up")
+  expect is_marked(tab, 490.0, 290.0) and vapor(tab) == "Vapor 400 of 400"
+  tab.key_down("shift")
+  tab.press("left")
+  expect is_marked(tab, 480.0, 290.0) and not is_marked(tab, 490.0, 290.0)
+  expect vapor(tab) == "Vapor 398 of 400"
+  tab.press("left")
+  tab.press("left")
+  tab.key_up("shift")
+  expect is_marked(tab, 460.0, 290.0) and is_cloud(color(tab, 489.0, 288.0))
 }
