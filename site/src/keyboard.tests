@@ -1,6 +1,8 @@
 import test_tabs { BrowserTab, css, wait }
 import ./rules/vector { Vector }
+import ./rules/weather { Weather }
 import ./player { canvas, color, colors, draw_strays, is_cloud, move_to, open_game, sum, vapor }
+import ./player { draw, open_sky }
 
 with test_tabs
 
@@ -118,4 +120,38 @@ test "the pen's place is marked while the keys steer it, and Shift draws from th
   tab.press("left")
   tab.key_up("shift")
   expect is_marked(tab, 460.0, 290.0) and is_cloud(color(tab, 489.0, 288.0))
+}
+
+test "the pen is marked in every sky, with either tool, in clear air and over a cloud" {
+  set_time_limit(3m)
+  tab = open_game()
+  for weather in Weather.all {
+    open_sky(tab, weather.title)
+    draw(tab, [(100, 100), (160, 100)])
+
+    // These are in clear air, over that cloud, and over the bank of cloud at the sky's foot.
+    for (x, y, tool) in [(700, 60, "d"), (130, 100, "d"), (130, 100, "e"), (300, 570, "d")] {
+      move_to(tab, x + 10, y)
+      tab.press_in(canvas, tool)
+      tab.press("left")
+      expect is_marked(tab, F64(x), F64(y))
+    }
+  }
+}
+
+test "the mark is gone while the mouse has the pen or the wind blows, and comes back with the keys" {
+  set_time_limit(2m)
+  tab = open_game()
+  draw_strays(tab)
+  tab.press_in(canvas, "down")
+  expect is_marked(tab, 122.0, 70.0)
+  move_to(tab, 300, 100)
+  expect not is_marked(tab, 122.0, 70.0) and not is_marked(tab, 300.0, 100.0)
+  tab.press("down")
+  expect is_marked(tab, 300.0, 110.0)
+  tab.press("w")
+  expect not is_marked(tab, 300.0, 110.0)
+  wait(4s)
+  tab.press("t")
+  expect is_marked(tab, 300.0, 110.0)
 }
