@@ -23,8 +23,9 @@ It's written in Stet, whose pages are experimental. It has been tried only in Ch
 ## How to play
 
 Pick one of eight skies, and draw with a mouse, a finger, or Shift and the arrow keys. Arrows show
-the currents, and a feather at your pointer shows where a puff would go. Then **let the wind blow**.
-Afterward you can rewind the flight, touch the drawing up or try again.
+the currents, and a feather at your pointer shows where a puff would go. While the keys steer, a
+blue ring marks the pen's place. Then **let the wind blow**. Afterward you can rewind the flight,
+touch the drawing up or try again.
 
 - Your last five drawings stay in the sky as ghosts, marked with the puffs that hit and strayed.
 - Your best loops beside the sky. **Watch and share** gives a link that plays it for a friend.
@@ -132,8 +133,8 @@ the read in a real Chromium.
 
 Everything else is only tested: keeping an unfinished drawing, earning hints, Undo, the controls and
 what's painted. The page tests read back the figures and the canvas's pixels. They look at the
-flight, the loop, the stars, a ghost, a hint and the feather in every sky. Of the scenery, only the
-balloon's arrival and the currents have tests.
+flight, the loop, the stars, a ghost, a hint, the feather and the pen's ring in every sky. Of the
+scenery, only the balloon's arrival and the currents have tests.
 
 ## The code
 

@@ -14,10 +14,18 @@ const hint_band = "rgb(255 255 255 / 0.22)"
 const hint_dash = "rgb(255 255 255 / 0.85)"
 const casing = "#141846"
 const extra_ring = "#ff8cf0"
+const pen_ring = "#4de8ff"
 
 pub fn dots(brush: Brush, centers: [Vector]) {
   brush.discs(centers, 5.5, outline)
   brush.discs(centers, 4.0, gold)
+}
+
+// The keys have no cursor, so this stands in for one. Its dark edge shows against a cloud.
+pub fn pen(brush: Brush, at: Vector) {
+  brush.circles([at], 12.0)
+  brush.stroke(10.0, casing)
+  brush.stroke(4.0, pen_ring)
 }
 
 pub fn eraser(brush: Brush, at: Vector) {

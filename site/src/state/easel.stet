@@ -18,6 +18,7 @@ data Sheet { draft: Draft, history: undo.History<Draft> }
 pub var draft = Draft(Weather.dawn.vapor)
 pub var tool = Tool.pen
 pub var pointer: Vector? = none
+pub var last_hand: Int? = none
 
 var stroke: Stroke? = none
 var history = undo.History<Draft>.new()
@@ -74,6 +75,7 @@ pub fn press(hand: Int, at: Vector) {
 
   finish_stroke()
   @pointer = at
+  @last_hand = hand
   @stroke = Stroke { hand, tool: @tool, pen: Pen(at), before: @draft }
   apply(@tool, [at])
 }
@@ -82,6 +84,7 @@ pub fn move_to(hand: Int, at: Vector) {
   if is_held_by_another(hand) { return }
 
   @pointer = at
+  @last_hand = hand
   var held = @stroke else return
   apply(held.tool, held.pen.move_to(at))
   @stroke = held

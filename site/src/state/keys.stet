@@ -22,6 +22,8 @@ const stride = 10.0
 
 var listener = shortcuts.Listener()
 
+pub live are_steering = easel.last_hand == hand
+
 pub fn press(event: KeyEvent) {
   order = @listener.press(event, commands) else return
   match order {

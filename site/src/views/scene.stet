@@ -17,6 +17,7 @@ import ../rules/weather { Weather }
 import ../state/easel
 import ../state/game
 import ../state/hints
+import ../state/keys
 import ../state/motion
 
 // Ghosts fade back once the wind is blowing, so that they don't crowd the greeting.
@@ -75,6 +76,8 @@ fn paint_drawing(brush: Brush, ghost_layer: GhostLayer) {
     :pen => if Spot.near(at) is some(spot) { feather.paint(brush, game.puzzle, spot) }
     :eraser => marks.eraser(brush, at)
   }
+
+  if keys.are_steering { marks.pen(brush, at) }
 }
 
 fn paint_flight(brush: Brush, ghost_layer: GhostLayer, launch: game.Launch) {
