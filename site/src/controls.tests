@@ -1,0 +1,86 @@
+// Only a flight changes a best or its spare.
+import test_tabs { BrowserTab, css, wait }
+import ./player { blow, canvas, draw_hi, draw_stem, draw_strays, open_game, open_sky, slot }
+
+with test_tabs
+
+fn best_without_the_journal(tab: BrowserTab) -> List<Text> {
+  tab.store(:local, slot, none)
+  tab.visit("/")
+  tab.texts(css(".best .points"))
+}
+
+test "a best still has its spare after Improve" {
+  tab = open_game()
+  draw_stem(tab)
+  blow(tab)
+  tab.click("Improve")
+  expect best_without_the_journal(tab) == ["Your best: 10 of 41"]
+}
+
+// The journal's text, and the spare of First Light's best.
+fn copies(tab: BrowserTab) -> (Text, Text) {
+  spare = tab.stored_file("{slot}.bests/dawn:HI") else panic("the spare has gone")
+  (tab.stored(:local, slot) else panic("the journal has gone"), spare.text())
+}
+
+fn expect_no_change(tab: BrowserTab, steps: fn()) {
+  before = copies(tab)
+  steps()
+  expect copies(tab) == before
+}
+
+test "no control of a flight that has landed changes the best or its spare" {
+  set_time_limit(3m)
+  tab = open_game()
+  draw_hi(tab)
+  blow(tab)
+  expect_no_change(tab, () => tab.type("Rewind the flight", "30"))
+  for control in ["Touch up", "Try again", "On to Crosswind", "t", "r"] {
+    expect_no_change(tab, () => {
+      if control.size == 1 { tab.press_in(canvas, control) } else { tab.click(control) }
+      open_sky(tab, "First Light")
+      tab.click("Improve")
+    })
+
+    blow(tab)
+  }
+
+  expect best_without_the_journal(tab) == ["Your best: 41 of 41"]
+}
+
+test "no other control changes the best or its spare" {
+  set_time_limit(3m)
+  tab = open_game()
+  draw_stem(tab)
+  blow(tab)
+  expect_no_change(tab, () => {
+    for label in ["Improve", "Show where a letter starts", "Clear", "Undo", "Erase", "Draw"] {
+      tab.click(label)
+    }
+
+    for label in ["How to play", "Close", "Watch and share", "Close"] { tab.click(label) }
+    for label in ["Watch and share", "Copy link"] { tab.click(label) }
+    tab.press("escape")
+    wait(10s)
+
+    for label in ["Write your own", "Cancel", "Write your own"] { tab.click(label) }
+    tab.type("A name or a short greeting", "BO")
+    wait(1s)
+    for label in ["Play in First Light", "Back to HI"] { tab.click(label) }
+
+    draw_strays(tab)
+    for key in ["shift+left", "e", "shift+right", "d", "ctrl+z"] { tab.press_in(canvas, key) }
+
+    // Leaving calls a flight off, whether for another sky or another page.
+    tab.click("Let the wind blow")
+    open_sky(tab, "Thermal")
+    wait(5s)
+    open_sky(tab, "First Light")
+    tab.press_in(canvas, "w")
+    tab.visit("/?sky=dawn&greeting=HI&cloud=x3-7c5t6g7r5ma5")
+    tab.click("Try it yourself")
+  })
+
+  expect best_without_the_journal(tab) == ["Your best: 10 of 41"]
+}
