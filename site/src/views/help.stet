@@ -36,7 +36,9 @@ pub view Help() {
         </li>
       </ol>
       <h3>"Keys"</h3>
-      <p>"With the sky in focus, the arrow keys move the pen, which is a blue ring. Hold Shift to draw."</p>
+      <p>
+        "With the sky in focus, the arrow keys move the pen, which is a blue ring. Hold Shift to draw."
+      </p>
       <shortcuts.Sheet commands={keys.commands}/>
       <footer><button on.click={@is_open = false}>"Close"</button></footer>
     </dialog.Dialog>
