@@ -88,9 +88,21 @@ four latest others in their order, and counts as one flight. Painting them is on
 
 **The best result is never lost to a worse one.** It's proved that logging an attempt replaces the
 best just when there was none or the new one scores higher, that it leaves every other puzzle's
-logbook alone, and that the text which is saved reads back exactly. The compiler checks that the
-page writes the logbooks only by logging a flight, and that only state/journal and state/drafts use
-storage. The browser's part is only tested, with a reload, two windows and a full storage.
+logbook alone, and that the text which is saved reads back exactly. The browser's part is only
+tested, with a reload, two windows and a full storage.
+
+**Only a flight changes a best or its spare.** The compiler checks this for every control and task,
+including those that are added later:
+
+- Claims in app.stet say that the journal's text is written, and `spares.keep` is called, only while
+  logging a flight, and that a flight is logged only as it lands.
+- The spares are private to state/spares, and package.stet lets other modules call only its
+  `best_of` and `keep`. So a new function that removes one can't be called.
+- package.stet lets only state/journal, state/spares and state/drafts use storage.
+
+It can't tell one stored file from another, so it wouldn't see a task that's added to state/spares,
+or code in one of those three modules that opens the spares' files afresh by their name. For that,
+controls.tests uses each control, and checks that neither copy has changed.
 
 **Damage to what's saved costs only the damaged part.** A puff that can't be read is left out of its
 drawing, which is then scored as it stands. It's proved that once the text has been split into

@@ -5,6 +5,7 @@ import widgets/toasts
 import ./state/game
 import ./state/journal
 import ./state/keys
+import ./state/spares
 import ./views/best { Best }
 import ./views/briefing { Briefing }
 import ./views/clock { Clock }
@@ -17,9 +18,14 @@ import ./views/stage { Stage }
 import ./views/toolbar { Toolbar }
 import ./views/verdict { Verdict }
 
-// Nothing on the page can write over the saved journal, other than by logging a flight. Records are
-// kept apart from it, as files, and package.stet says who may write those.
+// Nothing on the page can write over the saved journal, other than by logging a flight.
 claim never uses Storage.set except [journal.record, Storage.set_file]
+
+// The same goes for a best's spare. That's a file, and package.stet guards the other ways to it.
+claim never uses spares.keep except [journal.record]
+
+// A flight is logged as it lands, and by no control.
+claim never uses journal.record except [game.land]
 
 view Page() {
   <div class="page dark" on.keydown={keys.press(event)}>
