@@ -9,17 +9,6 @@ write it crooked, upwind, and let the air put it straight just as the visitors a
 
 It's written in Stet, whose pages are experimental. It has been tried only in Chromium.
 
-## Questions for the owner
-
-- **Should leaving in mid-flight count as a flight?** Today it's called off, with no score, ghost or
-  best, and the drawing stays on the easel. It could be logged at the launch instead.
-- **Should the page list your own greetings?** Their bests are kept, but the only way back to one is
-  to type it again or use its address. None is ever removed, and each takes up to 45 KB of about 5
-  MB.
-- **Should there be a Redo?** A stroke that's undone can't be brought back.
-- **Should a save that was set aside be read back?** The first release set aside all the logbooks if
-  one puff was damaged. Those bests are still under `written-in-wind.unread`, and aren't shown.
-
 ## How to play
 
 Pick one of eight skies, and draw with a mouse, a finger, or Shift and the arrow keys. Arrows show
@@ -40,9 +29,13 @@ The brief left these open:
 - In the last four skies, the feather shows only part of the flight. Each flight earns a hint,
   which shows where one letter starts and doesn't affect the score.
 - A tie doesn't replace the best.
+- Leaving in mid-flight calls the flight off, with no score, ghost or best. The drawing stays on the
+  easel.
 - Each puzzle's best, ghosts and unfinished drawing are kept in this browser. If two windows draw in
-  one puzzle, the drawing that was changed last is kept. Undo goes back to when the page was opened.
-- A greeting can have A to Z, spaces, "!" and "?".
+  one puzzle, the drawing that was changed last is kept. Undo goes back to when the page was opened,
+  and there's no Redo.
+- A greeting can have A to Z, spaces, "!" and "?". Your own aren't listed, so the way back to one is
+  to type it again or use its address.
 
 ## The rules, and how they're kept
 
@@ -55,9 +48,10 @@ greeting. The score is settled before the animation starts. It's proved that the
 animated passes through the scored landing at the announced tick. The wind's arithmetic, picking a
 frame from the track, and that the frame rate and a hidden tab change nothing are only tested.
 
-**A sky never changes once it has shipped,** since bests and links hold a drawing and no score. This
-is only tested. rules/shipped.tests has what the first release gave for each sky's wind, tick, vapor
-and dots, for every letter, and for ten links. To change a sky, add a new one.
+**A sky never changes once it has shipped,** so old bests and links, which hold a drawing and no
+score, always score as they did. This is only tested. rules/shipped.tests has what the first release
+gave for each sky's wind, tick, vapor and dots, for every letter, and for ten links. To change a
+sky, add a new one.
 
 **The score is the dots covered, minus the stray puffs, at the announced tick.** It's proved that
 an attempt is scored that way from where its puffs land, and that a puff reaches 18 pixels, give or
@@ -104,14 +98,15 @@ It can't tell one stored file from another, so it wouldn't see a task that's add
 or code in one of those three modules that opens the spares' files afresh by their name. For that,
 controls.tests uses each control, and checks that neither copy has changed.
 
-**Damage to what's saved costs only the damaged part.** A puff that can't be read is left out of its
-drawing, which is then scored as it stands. It's proved that once the text has been split into
-logbooks and their parts, each logbook is read without regard to the others, and a best keeps every
-puff that can be read. The splitting, and mending the ghosts, are only tested.
+**Damage to what's saved costs only the damaged part.** In the journal, a damaged puff is dropped,
+and the rest of its drawing is kept and scored as it stands. It's proved that once the text has been
+split into logbooks and their parts, each logbook is read without regard to the others, and a best
+keeps every puff that can be read. The splitting, and mending the ghosts, are only tested. A spare
+or an unfinished drawing is a record of its own, which is read whole or not at all.
 
 If the text can't be split up, since it isn't JSON or repeats a name, what couldn't be split starts
 afresh. At the next flight, the old text is copied to the key `written-in-wind.unread`, or to
-`written-in-wind.replaced` if some of it was read. Nothing reads those back.
+`written-in-wind.replaced` if some of it was read. Saves that were set aside aren't read back.
 
 **Each best has a spare copy,** in IndexedDB, which is written at every flight in its puzzle. So a
 best outlasts a killed browser, two windows that save at once, and text that can't be read, though
@@ -119,7 +114,7 @@ ghosts may not. It's proved that the better of a logbook's best and its spare is
 picked, and likewise when a window that couldn't save catches up with another. Writing the spare and
 reading it back are only tested.
 
-A best can still be lost in these ways:
+A best can still be lost in these three ways, which are accepted limits:
 
 - Neither copy can be saved, and no later flight is saved before the page closes. The page says that
   it couldn't save.
@@ -130,14 +125,14 @@ A best can still be lost in these ways:
 **A link plays the drawing that was sent, or none.** Its drawing comes last, and begins with a count
 of its puffs, as in `cloud=x3-7c5t6g7r5ma5`. Cut anywhere in that, it gets the "torn by the wind"
 warning, and cut earlier, it at most opens a puzzle. It's proved that a drawing which is spelled out
-for a link reads back puff for puff, and that no shorter start of that text reads as a drawing. The
+for a link reads back puff for puff, and that no shorter start of that text holds any puffs. The
 rest of the link, and the warning, are only tested. A link with a character changed may spell
 another drawing.
 
 Old links have no count, and it's proved that their drawings still read back. One of those that's
 cut between two puffs can't be told from a shorter drawing.
 
-**Opening the page never costs a kept drawing.** Nothing is saved over one that hasn't been read.
+**Opening the page never costs a kept drawing.** Nothing is saved over one that has yet to load.
 Whatever is drawn in the moment before it loads is added after it, as far as the vapor goes, and
 Undo takes that back. If the browser refuses the read, the player can still draw, and is told that
 the new drawing isn't saved. This is only tested, by test/opening.py, which holds back or refuses
@@ -150,7 +145,7 @@ scenery, only the balloon's arrival and the currents have tests.
 
 ## The code
 
-It's all in site/src.
+It's all in site/src, apart from the script in test/.
 
 | Folder | What's in it |
 |-|-|

@@ -22,8 +22,7 @@ pub type Level {
   pub readonly forecast: Forecast,
   pub readonly dots: List<Vector>,
   pub readonly traces: List<Trace>,
-  // The puffs that a pen leaves along the traces, and their extras. Being Spots, they're in the
-  // sky.
+  // The puffs that a pen leaves along the traces, and the extras. As Spots, they're in the sky.
   pub readonly answer: List<Spot>,
 }
   // Nobody is ever set a greeting that can't be written in full with the vapor that they have.

@@ -21,8 +21,7 @@ spec fn spells(text: [u8], puffs: [Spot]) -> Bool {
 }
 
 // The count of puffs comes first, so that a link which is cut short can't pass for a shorter
-// drawing. Old links have no count, and "x" isn't a digit, so it can't pass for one of those
-// either.
+// drawing. Nor can it pass for an old link, which has no count, since "x" isn't a digit.
 fn encode(puffs: [Spot]) -> Text { "x{puffs.size}-{spell(puffs)}" }
 
 pub fn decode(text: Str) -> List<Spot>? {
