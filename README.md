@@ -18,7 +18,8 @@ touch the drawing up or try again.
 
 - Your last five drawings stay in the sky as ghosts, marked with the puffs that hit and strayed.
 - Your best loops beside the sky. **Watch and share** gives a link that plays it for a friend.
-- **Write your own** traces a name or a short greeting through each wind, and says where it fits.
+- **Write your own** traces a name or a short greeting through each wind, and shows where it fits.
+- **Your greetings** lists the ones that you've flown or begun, and takes you back to them.
 
 The brief left these open:
 
@@ -34,8 +35,39 @@ The brief left these open:
 - Each puzzle's best, ghosts and unfinished drawing are kept in this browser. If two windows draw in
   one puzzle, the drawing that was changed last is kept. Undo goes back to when the page was opened,
   and there's no Redo.
-- A greeting can have A to Z, spaces, "!" and "?". Your own aren't listed, so the way back to one is
-  to type it again or use its address.
+- While you touch up, a red cross marks each dot that the last flight missed. The crosses go with
+  Try again, with a reload, or when Improve brings back some other drawing.
+
+## Greetings of your own
+
+A greeting has up to 30 characters: A to Z, 0 to 9, spaces, `! ? ' , . - &`, and
+Á À Â Ä Ã Å Ç É È Ê Ë Í Ì Î Ï Ñ Ó Ò Ô Ö Õ Ú Ù Û Ü. Small letters, a curly apostrophe that faces
+either way, and a letter followed by a combining accent spell the same greeting, typed or in a link.
+The characters are counted after that, with single spaces between the words. Any other character is
+refused by name.
+
+**Where it goes.** Each sky has a banner, where its own greeting is written. A greeting that can be
+written there, on one line and with the sky's vapor, is set there as it always was. One that's too
+long for that, would start outside the sky, needs too much vapor, or would hang a comma or a cedilla
+behind the balloon is *given room*, by this rule:
+
+1. Its letters are 90 pixels tall. Its lines are broken at spaces and centered on each other, with
+   36 pixels between the lowest stroke of one and the highest of the next, accents included.
+2. One line is tried, then two, then three. Of the ways to break it into so many, the one whose
+   longest line is shortest comes first, and in a tie, the one that breaks earlier.
+3. It's tried at every fifth pixel, across and down. A place is open if each dot is 18 pixels clear
+   of the sky's edges, the balloon, the cloud bank and the folk, and starts 4 pixels inside the sky.
+4. It takes the open place that's nearest to the average of them all, and in a tie, the higher and
+   then the one further left. If its hints wouldn't score full marks there, it takes the next.
+5. Its vapor is a quarter more than it needs, rounded up to a multiple of ten, or the sky's own if
+   that's more. The wind, tick, feather and scoring are the sky's.
+
+If there's no place, the refusal names each word that has none in that sky even by itself. Hints go
+letter by letter in reading order, each accent with its letter.
+
+**Your greetings** has a row for each greeting and sky with a best, a spare or an unfinished drawing
+in this browser, apart from a sky's own greeting in that sky. It's sorted by greeting, where an
+accent only breaks a tie, and then by the skies' order.
 
 ## The rules, and how they're kept
 
