@@ -140,6 +140,9 @@ dialog.show { width: min(96vw, (100dvh - 8.5rem) * 5 / 3); max-width: none; padd
 dialog.show footer { display: flex; flex-flow: row wrap; align-items: center; gap: 0.5rem; margin: 0 }
 dialog.show h2 { margin: 0 auto 0 0.25rem; font: italic 1.35rem var(--font-heading) }
 
+/* The corner where toasts usually go has this dialog's buttons. */
+.page:has(dialog.show) .toasts { --toasts-inset: 1rem 1rem auto auto }
+
 dialog.own { width: min(96vw, 32rem) }
 dialog.own input { font-size: 1.2rem; letter-spacing: 0.08em; text-transform: uppercase }
 dialog.own ul { margin: 0; padding: 0; list-style: none }

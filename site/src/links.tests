@@ -1,7 +1,7 @@
 import test_tabs { BrowserTab, css, open_tab, wait }
 import ./rules/postcard
 import ./rules/weather { Puzzle, Weather }
-import ./player { blow, color, draw, draw_stem, is_cloud, open_game, open_sky, slot }
+import ./player { blow, color, draw, draw_stem, is_cloud, open_game, open_sky, open_with, slot }
 
 with test_tabs
 
@@ -104,4 +104,18 @@ test "a link plays only when it's whole, and is torn if it's cut anywhere in its
     expect tab.count(css("dialog")) == 0
     if cut.contains("&cloud=") { expect tab.is_visible(torn) }
   }
+}
+
+test "the toast that says a link was copied covers none of the dialog's controls" {
+  (width, height) = each((1280, 800), (390, 800), (844, 390))
+  tab = open_with(`{"logbooks":{"dawn:HI":{"best":[{"x":222,"y":220}]}}}`)
+  tab.resize(width, height)
+  tab.click("Watch and share")
+  tab.click("Copy link")
+  wait(1s)
+  (toast, controls) = (tab.bounding_box(css(".toast")), tab.bounding_box(css("dialog footer")))
+  expect tab.has_text(css(".toast"), "Link copied.")
+  expect 0.0 <= toast.y and toast.y + toast.height <= controls.y
+  tab.click("Close")
+  expect tab.count(css("dialog")) == 0
 }
