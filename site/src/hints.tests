@@ -5,7 +5,7 @@ import ./rules/sky { Spot }
 import ./rules/vector { Vector }
 import ./rules/weather { Puzzle, Weather }
 import ./player { blow, color, colors, draw_strays, is_gold, move_to, open_game, open_sky }
-import ./player { canvas, draw, on_screen, open_with, slot, sum, vapor }
+import ./player { canvas, draw, draw_traced_strokes, on_screen, open_with, slot, sum, vapor }
 
 with test_tabs
 
@@ -152,16 +152,7 @@ test "ZOE can be written in full from its hints, whose extra puff shows over the
   tab = open_with(`{"logbooks":{"night:ZOE":{"flights":3}}}`)
   tab.visit("/?sky=night&greeting=ZOE")
   for _ in 0..3 { tab.click("Show where a letter starts") }
-  scale = on_screen(tab, 1.0)
-  for stroke in Puzzle(:night, "ZOE").level.traces.flat_map(trace => trace.strokes) {
-    for i, point in stroke {
-      tab.point_at(canvas, point.x * scale, point.y * scale)
-      if i == 0 { tab.pointer_down() }
-    }
-
-    tab.pointer_up()
-  }
-
+  draw_traced_strokes(tab, Puzzle(:night, "ZOE").level)
   expect vapor(tab) == "Vapor 255 of 400" and is_ringed(tab, 318.0, 456.0)
   draw(tab, [(318, 456)])
   blow(tab)

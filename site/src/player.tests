@@ -1,5 +1,6 @@
 // What a player does and sees, in the sky's own pixels.
 import test_tabs { BrowserTab, TestColor, becomes_true, css, open_blank_tab, wait }
+import ./rules/level { Level }
 import ./rules/vector { Vector }
 
 pub const canvas = css("#sky")
@@ -60,6 +61,19 @@ pub fn draw(tab: BrowserTab, points: [(Int, Int)]) {
   }
 
   tab.pointer_up()
+}
+
+// The strokes that the hints show, without their extra puffs.
+pub fn draw_traced_strokes(tab: BrowserTab, level: Level) {
+  scale = on_screen(tab, 1.0)
+  for stroke in level.traces.flat_map(trace => trace.strokes) {
+    for i, point in stroke {
+      tab.point_at(canvas, point.x * scale, point.y * scale)
+      if i == 0 { tab.pointer_down() }
+    }
+
+    tab.pointer_up()
+  }
 }
 
 pub fn vapor(tab: BrowserTab) -> Text { tab.texts(css(".vapor span")).join("") }

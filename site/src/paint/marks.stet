@@ -15,10 +15,34 @@ const hint_dash = "rgb(255 255 255 / 0.85)"
 const casing = "#141846"
 const extra_ring = "#ff8cf0"
 const pen_ring = "#4de8ff"
+const missed_cross = "#ff4040"
+const missed_halo = "rgb(255 64 64 / 0.3)"
+
+const most_halos = 12
 
 pub fn dots(brush: Brush, centers: [Vector]) {
   brush.discs(centers, 5.5, outline)
   brush.discs(centers, 4.0, gold)
+}
+
+// Halos pick out the last few among two hundred dots. More of them would hide the drawing.
+pub fn missed(brush: Brush, centers: [Vector]) {
+  if centers.size <= most_halos {
+    brush.discs(centers, score.reach, missed_halo)
+    brush.stroke(1.5, missed_cross)
+  }
+
+  brush.lines(centers.flat_map(cross), 6.0, "white")
+  brush.stroke(3.5, missed_cross)
+}
+
+fn cross(center: Vector) -> List<List<Vector>> {
+  var arms = List<List<Vector>>()
+  for arm in [Vector { x: 5.0, y: 5.0 }, Vector { x: 5.0, y: -5.0 }] {
+    arms.push([center - arm, center + arm])
+  }
+
+  arms
 }
 
 // The keys have no cursor, so this stands in for one. Its dark edge shows against a cloud.
@@ -38,7 +62,7 @@ pub fn judged_dots(brush: Brush, centers: [Vector], landings: [Vector]) {
   covered = centers.filter(dot => score.is_covered(dot, landings))
   brush.lines(covered.map(sparkle), 1.0, "#e8a317")
   brush.fill("#ffc233")
-  brush.circles(centers.filter(dot => not score.is_covered(dot, landings)), 4.5)
+  brush.circles(score.missed_dots(centers, landings), 4.5)
   brush.stroke(4.0, outline)
   brush.stroke(1.8, gold)
 }

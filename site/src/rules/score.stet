@@ -56,6 +56,15 @@ pub fn judge(dots: [Vector], puffs: [Vector]) -> Score {
   }
 }
 
+pub fn missed_dots(dots: [Vector], puffs: [Vector]) -> List<Vector> {
+  claim identical(result, dots.filter(dot => every puff in puffs { not touches(puff, dot) }))
+
+  // As many dots are marked as missed as the score gives no point for.
+  claim result.size + judge(dots, puffs).covered == dots.size
+
+  dots.filter(dot => not is_covered(dot, puffs))
+}
+
 // A puff that lands on the greeting never costs the player anything, and one that misses costs
 // exactly a point.
 pub proof fn one_more_puff(dots: [Vector], puffs: [Vector], more: [Vector], puff: Vector) {

@@ -3,6 +3,7 @@ import ./easel
 import ./journal
 import ../rules/attempt { Attempt, fly }
 import ../rules/flight { Flight }
+import ../rules/score
 import ../rules/weather { Puzzle, Weather }
 import ../rules/wind { ticks_per_second }
 
@@ -19,10 +20,18 @@ pub var phase = Phase.drawing
 // The moment that's on show. It has no say in the score, which was settled at the launch.
 pub var tick = 0.0
 
+// Each puzzle's last flight, for as long as that's the drawing which the player is working on.
+var touching_up = Map<Text, Attempt>()
+
 pub live arrival = @puzzle.level.forecast.arrival
 pub live logbook = journal.logbook_of(@puzzle)
 pub live best = fly(@puzzle.level, @logbook.best)
 pub live ghosts = @logbook.recent.filter_map(puffs => fly(@puzzle.level, puffs))
+
+pub live missed_dots = match @touching_up.get(@puzzle.key()) {
+  some(flown) => score.missed_dots(@puzzle.level.dots, flown.landings)
+  none => []
+}
 
 pub live is_drawing = @phase is :drawing
 pub live is_flying = @phase is :flying(_)
@@ -69,6 +78,7 @@ task blow {
 fn land() {
   :flying(launch) = @phase else return
   journal.record(@puzzle, launch.attempt.puffs)
+  @touching_up[@puzzle.key()] = launch.attempt
   @phase = :landed(launch)
 }
 
@@ -83,6 +93,7 @@ pub fn back_to_drawing() {
 }
 
 pub fn start_afresh() {
+  _ = @touching_up.swap_remove(@puzzle.key())
   back_to_drawing()
   easel.clear()
   easel.choose(:pen)
@@ -90,6 +101,7 @@ pub fn start_afresh() {
 
 pub fn return_to_best() {
   puffs = @best?.puffs else return
+  if @touching_up.get(@puzzle.key())?.puffs != puffs { _ = @touching_up.swap_remove(@puzzle.key()) }
   back_to_drawing()
   easel.redraw(puffs)
 }
