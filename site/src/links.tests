@@ -119,3 +119,28 @@ test "the toast that says a link was copied covers none of the dialog's controls
   tab.click("Close")
   expect tab.count(css("dialog")) == 0
 }
+
+test "a greeting with new characters comes back whole from its link and from a reload" {
+  set_time_limit(2m)
+  tab = open_game()
+  for greeting in ["I'M 40", "A&B, C-", "JOSÉ.", "ÅÑÜ?!"] {
+    puzzle = Puzzle(:night, greeting)
+    tab.visit("/" + postcard.query(puzzle, puzzle.level.answer))
+    expect tab.is_visible("They scored {puzzle.level.dots.size} of {puzzle.level.dots.size}.")
+    tab.click("Try it yourself")
+    tab.reload()
+    expect tab.texts(css("h2")) == ["Write {greeting}"] and not tab.is_visible(torn)
+  }
+}
+
+test "every spelling of a greeting has the same best, and one without its accent has another" {
+  set_time_limit(2m)
+  best = `{"best":[{"x":0,"y":0}]}`
+  tab = open_with(`{"logbooks":{"night:JOSÉ":` + best + `,"night:I'M HOME":` + best + `}}`)
+  for (spelling, bests) in [
+    ("jos%C3%A9", 1), ("JOSE%CC%81", 1), ("JOSE", 0), ("I%E2%80%99m%20home", 1), ("I'M+HOME", 1),
+  ] {
+    tab.visit("/?sky=night&greeting={spelling}")
+    expect tab.count(css(".best .points")) == bests and not tab.is_visible(torn)
+  }
+}

@@ -29,7 +29,9 @@ test "nothing can be played without words, or with a letter that can't be writte
   tab = open_game()
   tab.click("Write your own")
   expect findings(tab, "  ") == List.filled(8, "Waiting for a greeting")
-  expect findings(tab, "R2") == List.filled(8, "The cloud folk can’t write “2”")
+  expect findings(tab, "Hi @ home") == List.filled(8, "The cloud folk can’t write “@”")
+  expect findings(tab, "Hi\u{200b}") == List.filled(8, "The cloud folk can’t write U+200B")
+  expect findings(tab, "I".repeat(31)) == List.filled(8, "It has 31 characters, and the most is 30")
   expect tab.count(css("dialog li button")) == 0
   tab.click("Cancel")
   expect tab.texts(css("h2")) == ["Write HI"]

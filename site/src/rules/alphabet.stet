@@ -39,14 +39,65 @@ table outline(letter: Char) -> Str? {
   'Z'  => "0,0 6,0 | 6,0 0,10 | 0,10 6,10"
   '!'  => "0,0 0,6.2 | 0,10"
   '?'  => "0,2 ~0.4,0 2.6,0 ~5.2,0 5.2,2.3 ~5.2,3.7 3.8,4.5 ~2.6,5.2 2.6,6.4 | 2.6,10"
+  '0'  => "2.7,0 ~0,0 0,3.2 0,6.8 ~0,10 2.7,10 ~5.4,10 5.4,6.8 5.4,3.2 ~5.4,0 2.7,0"
+  '1'  => "0,2.6 3,0 | 3,0 3,10"
+  '2'  => "0,2.2 ~0.4,0 3,0 ~5.8,0 5.8,2.6 ~5.8,4.2 3.8,6.2 0,10 | 0,10 6,10"
+  '3'  => "0,1.2 ~1,0 2.8,0 ~5.5,0 5.5,2.4 ~5.5,4.8 2.4,4.8 | 2.4,4.8 ~6,4.8 6,7.4 ~6,10 2.9,10 ~1,10 0,8.8"
+  '4'  => "5.6,0 0,7 | 0,7 7.4,7 | 5.6,0 5.6,10"
+  '5'  => "0.4,0 5.6,0 | 0.4,0 0.4,4.2 | 0.4,4.2 2.6,4.2 ~6,4.2 6,7.1 ~6,10 2.8,10 ~1,10 0,9"
+  '6'  => "4.8,0 ~0,0 0,7 ~0,10 3,10 ~6,10 6,7.2 ~6,4.4 3.2,4.4 ~1.4,4.4 0.1,5.6"
+  '7'  => "0,0 6,0 | 6,0 2,10"
+  '8'  => "3,4.7 ~0.4,4.7 0.4,2.35 ~0.4,0 3,0 ~5.6,0 5.6,2.35 ~5.6,4.7 3,4.7 | 3,4.7 ~0,4.7 0,7.35 ~0,10 3,10 ~6,10 6,7.35 ~6,4.7 3,4.7"
+  '9'  => "5.9,4.4 ~4.6,5.6 2.8,5.6 ~0,5.6 0,2.8 ~0,0 3,0 ~6,0 6,3 ~6,10 1.2,10"
+  '\'' => "0.6,0 0,2.8"
+  ','  => "1.2,9.4 0,12.2"
+  '.'  => "0,10"
+  '-'  => "0,5.4 4,5.4"
+  '&'  => "8.4,10 2.2,3.8 ~1.2,2.8 1.2,2 ~1.2,0 3.4,0 ~5.6,0 5.6,1.9 ~5.6,3.3 3,4.6 ~0,6 0,7.6 ~0,10 3,10 ~6.6,10 8.4,5.2"
   ' '  => ""
   else => none
 }
 
+// A trail of cloud is nearly 3 units thick, so accents are large and stand well off their letters.
+table Accent | letters: Str | outline: Str {
+  acute      | "ÁÉÍÓÚ"      | "0,-3.8 3.2,-6"
+  grave      | "ÀÈÌÒÙ"      | "0,-6 3.2,-3.8"
+  circumflex | "ÂÊÎÔÛ"      | "0,-3.8 2.9,-6.6 | 2.9,-6.6 5.8,-3.8"
+  diaeresis  | "ÄËÏÖÜ"      | "0,-3.8 | 4,-3.8"
+  tilde      | "ÃÑÕ"        | "0,-4 ~1.4,-7.4 3.5,-5 ~5.6,-2.6 7,-6"
+  ring       | "Å"          | "2,-7.8 ~0,-7.8 0,-5.8 ~0,-3.8 2,-3.8 ~4,-3.8 4,-5.8 ~4,-7.8 2,-7.8"
+  cedilla    | "Ç"          | "1.9,10 1.7,11.6 | 1.7,11.6 ~3.4,12 3.2,13.2 ~2.9,14.6 0,14.2"
+}
+
+// The letter without its accent.
+pub table plain(letter: Char) -> Char {
+  'Á' or 'À' or 'Â' or 'Ä' or 'Ã' or 'Å' => 'A'
+  'Ç'                                    => 'C'
+  'É' or 'È' or 'Ê' or 'Ë'               => 'E'
+  'Í' or 'Ì' or 'Î' or 'Ï'               => 'I'
+  'Ñ'                                    => 'N'
+  'Ó' or 'Ò' or 'Ô' or 'Ö' or 'Õ'        => 'O'
+  'Ú' or 'Ù' or 'Û' or 'Ü'               => 'U'
+  else                                   => letter
+}
+
 pub fn glyph(letter: Char) -> Glyph? {
-  strokes = (try outline(letter)).split('|').list().filter(part => not part.is_blank()).map(stroke)
+  base = drawn(try outline(plain(letter)))
+  accent = Accent.all.first_where(it => it.letters.contains("{letter}")) else return base
+  mark = drawn(accent.outline)
+  width = max(base.width, mark.width)
+  Glyph { strokes: base.centered_in(width) + mark.centered_in(width), width }
+}
+
+fn drawn(text: Str) -> Glyph {
+  strokes = text.split('|').list().filter(part => not part.is_blank()).map(stroke)
   width = strokes.flat_map(each_stroke => each_stroke.points.map(point => point.x)).max() else 0.0
   Glyph { strokes, width }
+}
+
+fn Glyph.centered_in(self, width: F64) -> List<Stroke> {
+  shift = Vector { x: (width - @width) / 2.0 }
+  @strokes.map(it => Stroke { points: it.points.map(point => point + shift) })
 }
 
 fn stroke(text: Str) -> Stroke {

@@ -18,4 +18,7 @@ pub fn letter_l() -> Level {
   Level("L", steady) catch _ { panic("an L should fit") }
 }
 
+pub const accented = "ÁÀÂÄÃÅÇÉÈÊËÍÌÎÏÑÓÒÔÖÕÚÙÛÜ"
+pub const characters = "ABCDEFGHIJKLMNOPQRSTUVWXYZ!?0123456789',.-&" + accented
+
 pub fn spots(pairs: [(Int, Int)]) -> List<Spot> { pairs.filter_map(((x, y)) => Spot.at(x, y)) }

@@ -1,6 +1,9 @@
 // Lays a greeting out in the sky, as strokes and as the dots that have to be covered.
+import unicode
 import ./alphabet { Glyph, Stroke, letter_height }
 import ./vector { Vector }
+
+pub const most_characters = 30
 
 // The gap between letters, in the alphabet's units.
 const letter_gap = 3.6
@@ -15,10 +18,33 @@ pub data Banner { center: Vector, width: F64, height: F64 }
 
 pub data Letter { strokes: List<Stroke> }
 
-pub type Misprint = blank | unknown_letter(Char) | too_long
+pub type Misprint = blank | unknown_letter(Char) | too_many_characters(Int) | too_long
 
-// What someone typed, in capitals and with single spaces.
-pub fn tidy(typed: Str) -> Text { typed.upper_ascii().words().list().join(" ") }
+// What someone typed, in capitals and with single spaces, and with each accent joined to its
+// letter.
+pub fn tidy(typed: Str) -> Text {
+  var letters = List<Char>()
+  for next in typed.words().list().join(" ").chars {
+    if letters.last() is some(last) and unicode.compose_chars(last, next) is some(joined) {
+      letters[letters.size - 1] = joined
+    } else {
+      letters.push(next)
+    }
+  }
+
+  letters.map(letter => "{usual_form(letter)}").join("")
+}
+
+// A character that can't be written stays as it was typed, so that it's refused by that name.
+fn usual_form(letter: Char) -> Char {
+  usual = match letter {
+    '’' | '‘' => '\''
+    'a'..='z' | 'à'..='ü' => unicode.upper_char(letter)
+    else => return letter
+  }
+
+  if alphabet.glyph(usual) is none { letter } else { usual }
+}
 
 // The letters that show, so without the spaces.
 pub fn lay_out(greeting: Str, banner: Banner) -> List<Letter> {
@@ -38,13 +64,14 @@ pub fn lay_out(greeting: Str, banner: Banner) -> List<Letter> {
 }
 
 fn spell(greeting: Str) -> List<Glyph> {
-  if greeting.is_blank() { fail Misprint.blank }
+  if greeting.trim().is_empty() { fail Misprint.blank }
 
   var glyphs = List<Glyph>()
   for letter in greeting.chars {
     glyphs.push(alphabet.glyph(letter) else fail Misprint.unknown_letter(letter))
   }
 
+  if glyphs.size > most_characters { fail Misprint.too_many_characters(glyphs.size) }
   glyphs
 }
 

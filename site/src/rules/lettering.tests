@@ -1,3 +1,5 @@
+import ./fixtures { accented, characters }
+
 const banner = Banner { center: Vector { x: 500.0, y: 300.0 }, width: 600.0, height: 190.0 }
 
 fn dots(greeting: Str) -> List<(F64, F64)> {
@@ -30,8 +32,56 @@ test "every letter can be written, inside the banner" {
 
 test "a greeting that can't be lettered says why" {
   expect lay_out("  ", banner) fails Misprint.blank
-  expect lay_out("HÉ", banner) fails Misprint.unknown_letter('É')
+  expect lay_out("HØ", banner) fails Misprint.unknown_letter('Ø')
   expect lay_out("GOOD MORNING", banner) fails Misprint.too_long
 }
 
 expect tidy("  hi   Mum! ") == "HI MUM!"
+expect tidy("I’m ‘ere") == "I'M 'ERE"
+expect tidy("josé") == "JOSÉ" and tidy("JOSE\u{301}") == "JOSÉ" and tidy("Jose") == "JOSE"
+
+test "each accented letter is the same, small or capital, and in one piece or two" {
+  typed = each(unicode.lower(accented), unicode.nfd(accented), unicode.nfd(unicode.lower(accented)))
+  expect tidy(typed) == accented
+}
+
+test "tidying twice changes nothing more" (typed: Text) { expect tidy(tidy(typed)) == tidy(typed) }
+
+test "no character but the listed ones and their other forms can be written" {
+  allowed = characters + unicode.lower(characters) + "’‘"
+  for code in 0x21..0x2200 {
+    letter = Char.of(code) else continue
+    if allowed.contains("{letter}") {
+      expect spell(tidy("{letter}")).size == 1
+    } else {
+      expect spell(tidy("{letter}")) fails Misprint.unknown_letter(letter)
+    }
+  }
+}
+
+test "an accent that makes an unlisted letter is refused by that letter's name" {
+  expect spell(tidy("n\u{301}")) fails Misprint.unknown_letter('ń')
+}
+
+test "a greeting can have 30 characters, counting its spaces and not its accents" {
+  expect spell(tidy("e\u{301} ".repeat(14) + "  ee")).size == 30
+  expect spell(tidy("e ".repeat(15) + "e")) fails Misprint.too_many_characters(31)
+}
+
+test "no two characters have the same dots" {
+  shapes = characters.chars.list().map(letter => "{dots("{letter}")}")
+  expect Set.of(shapes).size == characters.char_count()
+}
+
+test "an accent follows its letter's own strokes, and only a cedilla touches them" {
+  for letter in accented.chars {
+    [base] = lay_out(unicode.nfd("{letter}").first_bytes(1), banner) else panic("one letter")
+    [whole] = lay_out("{letter}", banner) else panic("one letter")
+    (own, accent) = (whole.strokes[..base.strokes.size], whole.strokes[base.strokes.size..])
+    expect dots_of([Letter { strokes: own }]).size == dots_of([base]).size and accent.size > 0
+
+    // The letter's top is at 205 and its foot at 395. A unit is 19 pixels.
+    ys = accent.flat_map(stroke => stroke.points.map(point => point.y))
+    expect ys.all(y => if letter == 'Ç' { y >= 395.0 } else { y <= 205.0 - 3.7 * 19.0 })
+  }
+}

@@ -32,7 +32,7 @@ test "a greeting that the wind would tear is refused" {
 
 test "a greeting that can't be lettered is refused" {
   expect Level("", steady) fails Refusal.misprint(:blank)
-  expect Level("L8", steady) fails Refusal.misprint(:unknown_letter('8'))
+  expect Level("L@", steady) fails Refusal.misprint(:unknown_letter('@'))
 }
 
 // The plainest way to write a greeting: its traced strokes, and then a puff for each dot that they

@@ -4,9 +4,11 @@ import ./weather { Puzzle }
 
 const digits = "0123456789abcdefghijklmnopqrstuv"
 
+const plain_in_a_link = ascii_set_where(c => c is 'A'..='Z' | '0'..='9' | '!' | '.' | '-')
+
 // The part of a link that names a puzzle and a drawing. It has no score, so none can be forged.
 pub fn query(puzzle: Puzzle, puffs: [Spot]) -> Text {
-  greeting = puzzle.level.greeting.replace(" ", "%20").replace("?", "%3F")
+  greeting = puzzle.level.greeting.percent_encode(keep: plain_in_a_link)
   "?sky={puzzle.weather.name}&greeting={greeting}&cloud={encode(puffs)}"
 }
 

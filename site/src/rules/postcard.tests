@@ -29,3 +29,8 @@ test "no cut of a full-marks link holds a drawing" {
     expect puffs == if length == link.size { puzzle.level.answer } else { [] }
   }
 }
+
+test "a greeting's marks and accents can't be taken for a part of the link" {
+  expect query(Puzzle(:night, "É & I'M, 4!"), spots([(33, 0)]))
+    == "?sky=night&greeting=%C3%89%20%26%20I%27M%2C%204!&cloud=x1-1100"
+}

@@ -1,5 +1,6 @@
 // Lets the player choose the words. They're traced back through every sky, to see where they fit.
 import icons { Icon }
+import unicode
 import widgets/dialog
 import ../rules/level { Refusal }
 import ../rules/lettering
@@ -15,12 +16,20 @@ fn check(weather: Weather, greeting: Str) -> Finding {
 fn explain(refusal: Refusal, weather: Weather) -> Text {
   match refusal {
     :misprint(:blank) => "Waiting for a greeting"
-    :misprint(:unknown_letter(letter)) => "The cloud folk can’t write “{letter}”"
+    :misprint(:unknown_letter(letter)) => "The cloud folk can’t write {name(letter)}"
+    :misprint(:too_many_characters(count)) =>
+      "It has {count} characters, and the most is {lettering.most_characters}"
     :misprint(:too_long) => "Too long for this sky"
     :outside_sky => "It would have to start outside the sky"
     :too_much_vapor(needed) => "Needs {needed} vapor, and there’s only {weather.vapor}"
     :torn_apart => "This wind would tear it apart"
   }
+}
+
+// One that wouldn't show between quotes goes by its number.
+fn name(letter: Char) -> Text {
+  is_blank = not unicode.is_printable(letter) or unicode.is_default_ignorable(letter)
+  if is_blank { "U+{Int(letter).hex(4).upper_ascii()}" } else { "“{letter}”" }
 }
 
 pub view OwnGreeting() {
@@ -45,7 +54,7 @@ view Chooser(on.close) {
     <h2>"Write your own"</h2>
     <label>
       "A name or a short greeting"
-      <input autofocus maxlength="16" autocomplete="off" value={edit @typed}/>
+      <input autofocus autocomplete="off" value={edit @typed}/>
     </label>
     <p class="muted">"It’s traced backward through each wind, to see where it can be written."</p>
     <ul>
