@@ -8,6 +8,9 @@ pub const most_characters = 30
 // The gap between letters, in the alphabet's units.
 const letter_gap = 3.6
 
+// The gap between lines is twice a puff's reach, so that no puff covers dots of both.
+const line_gap = 4.0
+
 // Shorter letters than this would be filled in by their own puffs.
 const least_height = 90.0
 
@@ -49,7 +52,7 @@ fn usual_form(letter: Char) -> Char {
 // The letters that show, so without the spaces.
 pub fn lay_out(greeting: Str, banner: Banner) -> List<Letter> {
   glyphs = spell(greeting)
-  units_wide = glyphs.sum(glyph => glyph.width + letter_gap) - letter_gap
+  units_wide = width_of(glyphs)
   scale = min(banner.height / letter_height, banner.width / max(units_wide, 1.0))
   if scale * letter_height < least_height { fail Misprint.too_long }
 
@@ -61,6 +64,49 @@ pub fn lay_out(greeting: Str, banner: Banner) -> List<Letter> {
   }
 
   letters
+}
+
+fn width_of(glyphs: [Glyph]) -> F64 { glyphs.sum(glyph => glyph.width + letter_gap) - letter_gap }
+
+// Lines of the smallest letters, in reading order. `top` is the middle of their upper edge.
+pub fn stack(lines: [Text], top: Vector) -> List<Letter> {
+  scale = least_height / letter_height
+  var letters = List<Letter>(), y = top.y
+  for line in lines {
+    ys = spell(line)
+      .flat_map(glyph => glyph.strokes.flat_map(it => it.points.map(point => point.y)))
+    highest = min(ys.min() else 0.0, 0.0)
+    lowest = max(ys.max() else 0.0, letter_height)
+    center = Vector { x: top.x, y: y + (letter_height / 2.0 - highest) * scale }
+    letters.append(lay_out(line, Banner { center, width: F64.infinity(), height: least_height }))
+    y += (lowest - highest + line_gap) * scale
+  }
+
+  letters
+}
+
+// Every way to break a greeting at its spaces into so many lines. The narrowest comes first.
+pub fn breakings(greeting: Str, count: Int) -> List<List<Text>> {
+  var found = List<(Int, List<Text>)>()
+  for lines in splits(greeting.words().list(), count) {
+    widest = lines.map(line => width_of(spell(line))).max() else 0.0
+
+    // Widths are in whole tenths, so that rounding can't break a tie.
+    found.push(((widest * 10.0).round().to_int_clamped(), lines))
+  }
+
+  found.sorted_by(it => it.0).map(it => it.1)
+}
+
+fn splits(words: [Str], count: Int) -> List<List<Text>> {
+  if count == 1 { return [[words.join(" ")]] }
+
+  var found = List<List<Text>>()
+  for taken in 1..words.size {
+    for rest in splits(words[taken..], count - 1) { found.push([words[..taken].join(" ")] + rest) }
+  }
+
+  found
 }
 
 fn spell(greeting: Str) -> List<Glyph> {

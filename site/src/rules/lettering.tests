@@ -85,3 +85,34 @@ test "an accent follows its letter's own strokes, and only a cedilla touches the
     expect ys.all(y => if letter == 'Ç' { y >= 395.0 } else { y <= 205.0 - 3.7 * 19.0 })
   }
 }
+
+test breakings {
+  "GET WELL SOON", 1 => [["GET WELL SOON"]]
+  "GET WELL SOON", 2 => [["GET WELL", "SOON"], ["GET", "WELL SOON"]]
+  "GET WELL SOON", 3 => [["GET", "WELL", "SOON"]]
+  "HO HO HO", 2      => [["HO", "HO HO"], ["HO HO", "HO"]]
+  "MARY-JANE", 2     => []
+  "MARY JANE", 3     => []
+}
+
+// The left, right, top and bottom of these letters.
+fn bounds(letters: [Letter]) -> List<F64> {
+  points = letters.flat_map(letter => letter.strokes.flat_map(stroke => stroke.points))
+  (xs, ys) = (points.map(point => point.x.round_to(1)), points.map(point => point.y.round_to(1)))
+  [xs.min(), xs.max(), ys.min(), ys.max()].filter_map(edge => edge)
+}
+
+test "stacked lines are 90 pixels tall, 36 apart and centered on each other" {
+  letters = stack(["HI", "L"], Vector { x: 500.0, y: 100.0 })
+  expect bounds(letters[..2]) == [438.8, 561.2, 100.0, 190.0]
+  expect bounds(letters[2..]) == [476.6, 523.4, 226.0, 316.0]
+}
+
+test "whatever hangs from one line, or stands on the next, they're at least 36 pixels apart" {
+  for upper in characters.chars {
+    for lower in characters.chars {
+      [one, other] = stack(["{upper}", "{lower}"], Vector { y: 20.0 }) else panic("two letters")
+      expect bounds([one])[2] >= 20.0 and bounds([other])[2] - bounds([one])[3] > 35.8
+    }
+  }
+}
