@@ -41,7 +41,9 @@ test "a reload stays in the same puzzle" {
 test "a link that breaks the rules is turned away" {
   too_much_vapor = "sky=dawn&cloud=" + "7c5t".repeat(131)
   tab = open_game()
-  for query in ["sky=moon", "sky=dawn&greeting=ANNA", "sky=dawn&cloud=7c5", too_much_vapor] {
+  too_wide = "sky=dawn&greeting=ALEXANDER"
+  too_long = "sky=night&greeting=" + "I+".repeat(15) + "I"
+  for query in ["sky=moon", too_wide, too_long, "sky=dawn&cloud=7c5", too_much_vapor] {
     tab.visit("/?{query}")
     expect tab.is_visible(torn) and tab.count(css("dialog")) == 0
     expect tab.texts(css("h2")) == ["Write HI"]

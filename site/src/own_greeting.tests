@@ -12,12 +12,16 @@ fn findings(tab: BrowserTab, typed: Str) -> List<Text> {
 test "a greeting can only be played in a sky that it fits" {
   tab = open_game()
   tab.click("Write your own")
-  expect findings(tab, "anna")[0] == "Needs 152 vapor, and there’s only 130"
+  expect findings(tab, "alexander")[0] == "ALEXANDER is too wide for this sky"
   expect tab.count(css("dialog li button")) == 6 and not tab.is_visible("Play in First Light")
+  expect findings(tab, "Happy birthday")[0] == "Too long for this sky, even on three lines"
+  expect findings(tab, "Congratulations Jo")
+    == List.filled(8, "CONGRATULATIONS is too wide for this sky")
+  expect findings(tab, "Alexander Christopher")[0]
+    == "ALEXANDER and CHRISTOPHER are each too wide for this sky"
+  expect findings(tab, "anna")[0] == "Needs 122 of 160 vapor"
 
-  found = findings(tab, " Sophie ")
-  expect found[0] == "Too long for this sky" and found[2] == "Needs 185 of 230 vapor"
-  expect found[5] == "It would have to start outside the sky"
+  expect findings(tab, " Sophie ")[2] == "Needs 185 of 230 vapor"
   tab.click("Play in Thermal")
   expect tab.texts(css("h2")) == ["Write SOPHIE"] and vapor(tab) == "Vapor 230 of 230"
 
@@ -64,8 +68,7 @@ test "a greeting is offered if one more puff covers the dot that its strokes mis
   expect tab.is_visible("Play in Starry Night")
 
   found = findings(tab, "Zoe")
-  expect found[0] == "Needs 149 vapor, and there’s only 130"
-    and found[2] == "Needs 124 of 230 vapor"
+  expect tab.is_visible("Play in First Light") and found[2] == "Needs 124 of 230 vapor"
   expect found[7] == "Needs 146 of 400 vapor"
   tab.click("Play in Starry Night")
   expect tab.texts(css("h2")) == ["Write ZOE"]

@@ -15,10 +15,16 @@ pub data Forecast { wind: Wind, arrival: Size, vapor: Size, banner: Banner }
 // The strokes that the wind will bend into one letter, and a puff for each dot that they miss.
 pub data Trace { strokes: List<List<Vector>>, extras: List<Spot> = [] }
 
-pub type Refusal = misprint(Misprint) | outside_sky | too_much_vapor(needed: Int) | torn_apart
+pub type Refusal =
+  | misprint(Misprint)
+  | too_wide(words: List<Text>)
+  | outside_sky
+  | too_much_vapor(needed: Int)
+  | torn_apart
 
 pub type Level {
   pub readonly greeting: Text,
+  pub readonly lines: List<Text>,
   pub readonly forecast: Forecast,
   pub readonly dots: List<Vector>,
   pub readonly traces: List<Trace>,
@@ -65,8 +71,7 @@ fn Forecast.fill_gaps(self, edit traces: List<Trace>, letters: [Letter], drawn: 
   }
 }
 
-// The only way to make a level. It traces the greeting back, draws the result with the player's own
-// pen, and then lets the wind blow that forward to see that it scores full marks.
+// A greeting on the forecast's banner, with the forecast's vapor.
 pub fn Level.new(greeting: Str, forecast: Forecast) -> Level fails Refusal {
   claim if succeeds {
     result.greeting == greeting and identical(result.forecast, forecast)
@@ -77,6 +82,27 @@ pub fn Level.new(greeting: Str, forecast: Forecast) -> Level fails Refusal {
   }
 
   letters = lettering.lay_out(greeting, forecast.banner) catch e { fail Refusal.misprint(e) }
+  traced(greeting, [greeting], letters, forecast, is_given_room: false)
+}
+
+// A greeting on these lines, which hang from `top`, with as much vapor as that calls for.
+pub fn Level.given_room(greeting: Str, lines: [Text], top: Vector, forecast: Forecast) -> Level {
+  traced(greeting, lines, lettering.stack(lines, top), forecast, is_given_room: true)
+}
+
+pub fn vapor_with_room(needed: Size, least: Size) -> Size {
+  max((needed * 5).ceil_div(40) * 10, least)
+}
+
+// The only way to make a level. It traces the greeting back, draws the result with the player's own
+// pen, and then lets the wind blow that forward to see that it scores full marks.
+fn traced(
+  greeting: Str,
+  lines: [Text],
+  letters: [Letter],
+  forecast: Forecast,
+  is_given_room: Bool,
+) -> Level fails Refusal {
   dots = lettering.dots_of(letters)
   if dots.is_empty() { fail Refusal.misprint(:blank) }
 
@@ -89,10 +115,11 @@ pub fn Level.new(greeting: Str, forecast: Forecast) -> Level fails Refusal {
     earned = forecast.score(dots, answer)
   }
 
-  if answer.size > forecast.vapor { fail Refusal.too_much_vapor(answer.size) }
+  vapor = if is_given_room { vapor_with_room(answer.size, forecast.vapor) } else { forecast.vapor }
+  if answer.size > vapor { fail Refusal.too_much_vapor(answer.size) }
   if earned.points() != dots.size { fail Refusal.torn_apart }
 
-  Level { greeting, forecast, dots, traces, answer }
+  Level { greeting, lines, forecast: Forecast { ..forecast, vapor }, dots, traces, answer }
 }
 
 // This is none if a stroke leaves the sky.

@@ -1,6 +1,8 @@
 // The eight skies of a day, from dawn to night, each with its own wind and greeting.
+import ./airspace { is_in_view }
 import ./lettering { Banner }
 import ./level { Forecast, Level }
+import ./room
 import ./vector { Vector }
 import ./wind { Current, Wind }
 
@@ -78,15 +80,28 @@ pub fn Weather.forecast(self) -> Forecast {
 
 // A greeting to write in one of the skies.
 pub type Puzzle { pub readonly weather: Weather, pub readonly level: Level }
-  // Whoever names the same sky, in storage or in a link, gets the same wind, tick and vapor.
-  claim identical(@level.forecast, @weather.forecast())
+  // Whoever names the same sky, in storage or in a link, gets the same wind and tick.
+  claim identical(@level.forecast, Forecast { ..@weather.forecast(), vapor: @level.forecast.vapor })
 
 pub fn Puzzle.new(weather: Weather, greeting: Str) -> Puzzle {
   claim if succeeds {
     result.weather == weather and result.level.greeting == greeting
   }
 
-  Puzzle { weather, level: Level(greeting, weather.forecast()) }
+  forecast = weather.forecast()
+  level = on_banner(greeting, forecast) else room.find(greeting, forecast)
+  Puzzle { weather, level }
+}
+
+// This is none if the greeting has to be given room.
+fn on_banner(greeting: Str, forecast: Forecast) -> Level? {
+  level = Level(greeting, forecast) catch refusal {
+    if refusal is :misprint(:too_long) | :outside_sky | :too_much_vapor(_) { return none }
+    fail refusal
+  }
+
+  // A comma or a cedilla can hang down behind the balloon.
+  if level.dots.all(is_in_view) { level } else { none }
 }
 
 // These are traced while the page is built, so one that didn't fit would stop the build.

@@ -19,7 +19,9 @@ fn explain(refusal: Refusal, weather: Weather) -> Text {
     :misprint(:unknown_letter(letter)) => "The cloud folk can’t write {name(letter)}"
     :misprint(:too_many_characters(count)) =>
       "It has {count} characters, and the most is {lettering.most_characters}"
-    :misprint(:too_long) => "Too long for this sky"
+    :misprint(:too_long) => "Too long for this sky, even on three lines"
+    :too_wide([word]) => "{word} is too wide for this sky"
+    :too_wide(words) => "{words.join(" and ")} are each too wide for this sky"
     :outside_sky => "It would have to start outside the sky"
     :too_much_vapor(needed) => "Needs {needed} vapor, and there’s only {weather.vapor}"
     :torn_apart => "This wind would tear it apart"
@@ -84,7 +86,9 @@ view SkyChoice(weather: Weather, greeting: Str, on.choose: Puzzle) {
     match @finding {
       :tracing => <span class="finding refused">"Tracing…"</span>
       :fits(puzzle) => {
-        <span class="finding">"Needs {puzzle.level.answer.size} of {weather.vapor} vapor"</span>
+        <span class="finding">
+          "Needs {puzzle.level.answer.size} of {puzzle.level.forecast.vapor} vapor"
+        </span>
         <button class="small" aria-label="Play in {weather.title}" on.click={on.choose(puzzle)}>
           "Play"
         </button>
