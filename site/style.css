@@ -143,12 +143,25 @@ dialog.show h2 { margin: 0 auto 0 0.25rem; font: italic 1.35rem var(--font-headi
 /* The corner where toasts usually go has this dialog's buttons. */
 .page:has(dialog.show) .toasts { --toasts-inset: 1rem 1rem auto auto }
 
-dialog.own { width: min(96vw, 32rem) }
+dialog.own { width: min(96vw, 46rem) }
 dialog.own input { font-size: 1.2rem; letter-spacing: 0.08em; text-transform: uppercase }
-dialog.own ul { margin: 0; padding: 0; list-style: none }
-dialog.own li { display: flex; align-items: center; gap: 0.75rem; min-height: 2.5rem; margin: 0; border-top: 1px solid var(--border) }
-dialog.own li strong { flex: 0 0 6rem; font-weight: 500 }
-.finding { flex: 1 }
+dialog.own ul { display: grid; grid-template-columns: repeat(auto-fit, minmax(min(18rem, 100%), 1fr)); gap: 0 1.25rem; margin: 0; padding: 0; list-style: none }
+
+dialog.own li {
+  display: grid;
+  grid-template: auto auto 1fr / 10rem minmax(0, 1fr);
+  place-items: start;
+  gap: 0.15rem 0.75rem;
+  margin: 0;
+  padding-block: 0.5rem;
+  border-top: 1px solid var(--border);
+}
+
+dialog.own li strong { font-weight: 500 }
+dialog.own li button { align-self: end }
+.picture { grid-row: 1 / 4; width: 100%; aspect-ratio: 5 / 3; border-radius: 8px; background: var(--muted) }
+.picture canvas { border-radius: inherit }
+.finding { overflow-wrap: anywhere }
 .finding.refused { color: var(--soft); font-style: italic }
 dialog.show input { flex: 0 1 14rem; width: auto; min-width: 0; color: var(--soft) }
 
@@ -178,7 +191,7 @@ dialog.help strong { color: var(--gold); font-weight: 600 }
   .vapor { flex-basis: calc(100% - 14rem) }
   .turn-phone { display: block }
   dialog.own { padding: 1rem }
-  dialog.own li { gap: 0.4rem; min-height: 3rem }
+  dialog.own li { grid-template-columns: 8.75rem minmax(0, 1fr) }
   dialog.show { width: 100vw }
   dialog.show h2 { flex-basis: 100% }
   dialog.show input { flex: 1 1 4rem }

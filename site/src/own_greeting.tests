@@ -1,5 +1,6 @@
 import test_tabs { BrowserTab, css, wait }
-import ./player { draw_strays, open_game, vapor }
+import ./rules/weather { Puzzle }
+import ./player { color, draw_strays, is_cloud, open_game, vapor }
 
 with test_tabs
 
@@ -72,4 +73,29 @@ test "a greeting is offered if one more puff covers the dot that its strokes mis
   expect found[7] == "Needs 146 of 400 vapor"
   tab.click("Play in Starry Night")
   expect tab.texts(css("h2")) == ["Write ZOE"]
+}
+
+test "each sky that fits has a picture of its own layout, which follows the typing" {
+  set_time_limit(2m)
+  tab = open_game()
+  tab.click("Write your own")
+  _ = findings(tab, "Hello")
+  found = findings(tab, "Bon voyage")
+  expect found[2] == "Needs 246 of 310 vapor" and found[7] == "Needs 309 of 400 vapor"
+  (thermal, night) = (Puzzle(:noon, "BON VOYAGE").level, Puzzle(:night, "BON VOYAGE").level)
+  for (row, label, own, other) in [
+    (3, "BON above VOYAGE", thermal, night),
+    (8, "BON VOYAGE", night, thermal),
+  ] {
+    picture = css("dialog li:nth-child({row}) canvas")
+    expect tab.name_of(picture) == label
+    for dot in own.dots.chunks(20).map(part => part[0]) {
+      expect is_cloud(color(tab, dot.x, dot.y, on: picture))
+    }
+
+    expect not is_cloud(color(tab, other.dots[0].x, other.dots[0].y, on: picture))
+  }
+
+  _ = findings(tab, "Alexander")
+  expect tab.count(css("dialog canvas")) == 6
 }

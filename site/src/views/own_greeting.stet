@@ -1,11 +1,19 @@
 // Lets the player choose the words. They're traced back through every sky, to see where they fit.
+import browser
 import icons { Icon }
 import unicode
 import widgets/dialog
+import worker
+import ../paint/balloon
+import ../paint/brush { Brush }
+import ../paint/scenery
 import ../rules/level { Refusal }
 import ../rules/lettering
 import ../rules/weather { Puzzle, Weather }
 import ../state/game
+
+// This is about twice the width that it's shown at, so that it's sharp on a phone.
+const picture_width = 320
 
 type Finding = tracing | fits(Puzzle) | refused(Refusal)
 
@@ -71,17 +79,26 @@ view Chooser(on.close) {
 view SkyChoice(weather: Weather, greeting: Str, on.choose: Puzzle) {
   var finding = Finding.tracing
 
-  // Tracing takes long enough to make typing stutter. So it waits for a pause, and the skies take
-  // turns.
+  // Tracing takes long enough to make typing stutter. So it waits for a pause, and a worker does it
+  // if there is one.
   task trace_greeting {
     restart on greeting
 
     @finding = :tracing
-    if not greeting.is_empty() { await sleep(300ms + 60ms * Int(weather)) }
-    @finding = check(weather, greeting)
+    if greeting.is_empty() {
+      @finding = :refused(:misprint(:blank))
+      return
+    }
+
+    await sleep(300ms)
+    (sky, words) = (weather, Text(greeting))
+    @finding = await worker.run(() => check(sky, words)) else check(sky, words)
   }
 
   <li>
+    <div class="picture">
+      if @finding is :fits(puzzle) { <Picture puzzle={puzzle} key={puzzle.key()}/> }
+    </div>
     <strong>{weather.title}</strong>
     match @finding {
       :tracing => <span class="finding refused">"Tracing…"</span>
@@ -96,4 +113,17 @@ view SkyChoice(weather: Weather, greeting: Str, on.choose: Puzzle) {
       :refused(refusal) => <span class="finding refused">{explain(refusal, weather)}</span>
     }
   </li>
+}
+
+// How the greeting will stand in the sky when the balloon arrives.
+view Picture(puzzle: Puzzle) {
+  fn paint(canvas: HTMLCanvasElement) {
+    brush = Brush.sized(canvas, picture_width) else return
+    scenery.backdrop(brush, puzzle.weather)
+    brush.discs(puzzle.level.dots, 12.0, "white")
+    balloon.paint(brush, 1.0, 0.0, is_waving: false)
+    scenery.cloud_bank(brush, puzzle.weather, 0.0)
+  }
+
+  <canvas role="img" aria-label={puzzle.level.lines.join(" above ")} on.mount={paint(element)}></canvas>
 }
