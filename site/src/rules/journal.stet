@@ -15,7 +15,20 @@ pub fn Journal.logbook_of(self, puzzle: Puzzle) -> Logbook {
     result.best.is_empty() and result.recent.is_empty() and result.flights == 0
   }
 
-  @logbooks.get(puzzle.key()) else Logbook()
+  @logbook_at(puzzle.key())
+}
+
+pub fn Journal.logbook_at(self, key: Str) -> Logbook { @logbooks.get(key) else Logbook() }
+
+pub fn Journal.keys_with_a_best(self) -> List<Text> {
+  claim every key: Text { result.has(key) == not @logbook_at(key).best.is_empty() }
+
+  var keys = List<Text>()
+  for key, logbook in @logbooks {
+    if not logbook.best.is_empty() { keys.push(key) }
+  }
+
+  keys
 }
 
 pub fn Journal.record(edit self, puzzle: Puzzle, puffs: [Spot]) {

@@ -113,7 +113,9 @@ const day: List<Puzzle> = Weather.all.map(weather => {
 pub fn Weather.puzzle(self) -> Puzzle { day[Int(self)] }
 
 // Tells one puzzle from another, in storage too.
-pub fn Puzzle.key(self) -> Text { "{@weather.name}:{@level.greeting}" }
+pub fn Puzzle.key(self) -> Text { @weather.key_of(@level.greeting) }
+
+pub fn Weather.key_of(self, greeting: Str) -> Text { "{@name}:{greeting}" }
 
 // No two puzzles share a logbook.
 pub proof fn keys_differ(one: Puzzle, other: Puzzle) {
