@@ -165,7 +165,13 @@ dialog.own li button { align-self: end }
 .finding.refused { color: var(--soft); font-style: italic }
 dialog.show input { flex: 0 1 14rem; width: auto; min-width: 0; color: var(--soft) }
 
-dialog:is(.own, .help) h2 { font: 1.5rem var(--font-heading); outline: none }
+dialog.album { width: min(96vw, 38rem) }
+dialog.album .rows { max-height: max(8rem, 100dvh - 13rem) }
+dialog.album td { white-space: normal }
+dialog.album .row-link { color: var(--gold); overflow-wrap: anywhere }
+dialog.album .points { display: inline-block; margin-inline-end: 0.25rem; white-space: nowrap }
+
+dialog:is(.own, .album, .help) h2 { font: 1.5rem var(--font-heading); outline: none }
 dialog.help { width: min(96vw, 36rem) }
 dialog.help strong { color: var(--gold); font-weight: 600 }
 
@@ -190,7 +196,7 @@ dialog.help strong { color: var(--gold); font-weight: 600 }
   .go, .touch-up { flex: 1 0 40% }
   .vapor { flex-basis: calc(100% - 14rem) }
   .turn-phone { display: block }
-  dialog.own { padding: 1rem }
+  dialog:is(.own, .album) { padding: 1rem }
   dialog.own li { grid-template-columns: 8.75rem minmax(0, 1fr) }
   dialog.show { width: 100vw }
   dialog.show h2 { flex-basis: 100% }

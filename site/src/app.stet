@@ -17,6 +17,7 @@ import ./views/sky_tabs { SkyTabs }
 import ./views/stage { Stage }
 import ./views/toolbar { Toolbar }
 import ./views/verdict { Verdict }
+import ./views/your_greetings { YourGreetings }
 
 // Nothing on the page can write over the saved journal, other than by logging a flight.
 claim never uses Storage.set except [journal.record, Storage.set_file]
@@ -32,6 +33,7 @@ view Page() {
     <header>
       <h1>"Welcome, " <em>"Written in Wind"</em></h1>
       <OwnGreeting/>
+      <YourGreetings/>
       <Help/>
     </header>
     <SkyTabs/>

@@ -68,6 +68,10 @@ test "no other control changes the best or its spare" {
     tab.type("A name or a short greeting", "BO")
     wait(1s)
     for label in ["Play in First Light", "Back to HI"] { tab.click(label) }
+    tab.visit("/?sky=dawn&greeting=BO")
+    draw_strays(tab)
+    for label in ["Back to HI", "Your greetings", "Close", "Your greetings"] { tab.click(label) }
+    for label in ["BO in First Light", "Back to HI"] { tab.click(label) }
 
     draw_strays(tab)
     for key in ["shift+left", "e", "shift+right", "d", "ctrl+z"] { tab.press_in(canvas, key) }

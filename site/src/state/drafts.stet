@@ -12,6 +12,8 @@ live saved = storage.records<SavedDraft>("written-in-wind.drafts")
 pub live are_refused = @saved.is_unavailable
 pub live have_loaded = not @saved.is_loading and not @are_refused
 
+pub fn puzzle_keys() -> List<Text> { @saved.all.keys() }
+
 pub fn puffs_of(puzzle_key: Str) -> List<Spot> { @saved.all.get(puzzle_key)?.puffs else [] }
 
 pub fn keep(puzzle_key: Str, puffs: [Spot]) {

@@ -17,6 +17,11 @@ pub fn logbook_of(puzzle: Puzzle) -> Logbook {
   @saved.value.logbook_of(puzzle).restored(puzzle.level, spares.best_of(puzzle.key()))
 }
 
+pub fn keys_with_a_best() -> List<Text> { @saved.value.keys_with_a_best() }
+
+// This leaves out the spare, which can't be weighed against the best without the puzzle.
+pub fn logbook_at(puzzle_key: Str) -> Logbook { @saved.value.logbook_at(puzzle_key) }
+
 pub fn record(puzzle: Puzzle, puffs: [Spot]) {
   if @saved.has_failed { catch_up() }
   @saved.change(it => it.record(puzzle, puffs))

@@ -1,5 +1,5 @@
 // Each best has a copy in a record of its own, which outlasts a crash or damage to the journal's
-// text. Other modules may call only these two functions, and only a flight may call `keep`. No
+// text. Other modules may call only these three functions, and only a flight may call `keep`. No
 // claim would see a task that was written here, so don't add one.
 import json { Json }
 import storage
@@ -10,6 +10,8 @@ Spare is Json
 
 // Nothing is lost if only the copy can't be saved, so the player isn't told of that.
 live spares = storage.records<Spare>("written-in-wind.bests", shows_notice: false)
+
+pub fn puzzle_keys() -> List<Text> { @spares.all.keys() }
 
 pub fn best_of(puzzle_key: Str) -> List<Spot> { @spares.all.get(puzzle_key)?.best else [] }
 
