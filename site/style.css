@@ -95,7 +95,7 @@ aside :is(p, ul, ol, h2, h3) { margin: 0; padding: 0; list-style: none }
 aside button { height: auto; white-space: normal }
 aside li { margin: 0 }
 aside p { color: var(--soft) }
-aside h2 { font: 1.5rem var(--font-heading) }
+aside h2 { font: 1.5rem var(--font-heading); overflow-wrap: anywhere }
 aside h2 em { color: var(--gold); font-style: normal; letter-spacing: 0.06em }
 aside h3 { font: 1.15rem var(--font-heading) }
 
@@ -111,7 +111,7 @@ aside h3 { font: 1.15rem var(--font-heading) }
 .strays { color: var(--stray) }
 
 aside .ghosts { grid-template-columns: auto 1fr; align-items: center }
-.ghosts ol { display: flex; justify-content: end; gap: 0.25rem }
+.ghosts ol { display: flex; flex-wrap: wrap; justify-content: end; gap: 0.25rem }
 .ghosts ol li { min-width: 2rem; padding: 0.1rem 0.3rem; border-radius: 1rem; background: var(--muted); color: var(--soft); text-align: center }
 .ghosts ol li:first-child { color: white; font-weight: 600 }
 
@@ -138,7 +138,7 @@ aside .nothing-yet {
 
 dialog.show { width: min(96vw, (100dvh - 8.5rem) * 5 / 3); max-width: none; padding: 0.75rem; gap: 0.75rem }
 dialog.show footer { display: flex; flex-flow: row wrap; align-items: center; gap: 0.5rem; margin: 0 }
-dialog.show h2 { margin: 0 auto 0 0.25rem; font: italic 1.35rem var(--font-heading) }
+dialog.show h2 { margin: 0 auto 0 0.25rem; font: italic 1.35rem var(--font-heading); overflow-wrap: anywhere }
 
 /* The corner where toasts usually go has this dialog's buttons. */
 .page:has(dialog.show) .toasts { --toasts-inset: 1rem 1rem auto auto }
