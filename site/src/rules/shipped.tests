@@ -83,6 +83,49 @@ test dots_of {
   "VWXYZ !?" => "6ee80270"
 }
 
+// The next two tables are from the release that added these characters, and gave greetings room.
+fn dots_of_later(letters: Str) -> Text { dots_of(letters) }
+
+test dots_of_later {
+  "0123456"  => "c4dca9ac"
+  "789',.-&" => "162be7d0"
+  "ÁÀÂÄÃÅÇ"  => "1bf63f2e"
+  "ÉÈÊËÍÌÎÏ" => "fb3b204e"
+  "ÑÓÒÔÖÕ"   => "2882d993"
+  "ÚÙÛÜ"     => "10abcd8f"
+}
+
+fn later_greeting_in(weather: Weather, greeting: Str) -> (Int, Text, Int, Int) {
+  (dots, places, needed) = greeting_in(weather, greeting)
+  (dots, places, needed, Puzzle(weather, greeting).level.forecast.vapor)
+}
+
+test later_greeting_in {
+  :dawn, "HAPPY 40TH"          => (104, "959f837d", 226, 290)
+  :dawn, "GET WELL SOON"       => (136, "8cb2f26e", 273, 350)
+  :morning, "HAPPY 40TH"       => (104, "30348a71", 247, 310)
+  :morning, "GET WELL SOON"    => (136, "e20fb846", 323, 410)
+  :noon, "HAPPY 40TH"          => (104, "49521141", 224, 280)
+  :noon, "GET WELL SOON"       => (136, "a24ae2eb", 289, 370)
+  :afternoon, "HAPPY 40TH"     => (104, "cc263e30", 241, 310)
+  :afternoon, "GET WELL SOON"  => (136, "993df833", 318, 400)
+  :evening, "HAPPY 40TH"       => (104, "41d04575", 268, 340)
+  :evening, "GET WELL SOON"    => (136, "91cc7e24", 319, 400)
+  :sunset, "HAPPY 40TH"        => (104, "b1d442bd", 257, 330)
+  :sunset, "GET WELL SOON"     => (136, "577f06f6", 298, 380)
+  :dusk, "HAPPY 40TH"          => (104, "9564d835", 339, 430)
+  :dusk, "GET WELL SOON"       => (136, "5214b9d7", 458, 580)
+  :night, "HAPPY 40TH"         => (104, "ca1a605c", 281, 400)
+  :night, "GET WELL SOON"      => (136, "4c91c819", 418, 530)
+  :dawn, "ANNA"                => (54, "e354db18", 122, 160)
+  :sunset, "SOPHIE"            => (74, "24ba9930", 177, 250)
+  :morning, "ÇA!"              => (32, "9d8e5f24", 73, 200)
+  :noon, "HAPPY BIRTHDAY ANNA" => (209, "4cd7aa13", 464, 580)
+  :night, "HO HO HO HO HO"     => (130, "5450128d", 412, 520)
+  :noon, "ZOË, AÑO ÅÇ"         => (123, "4bdc8c81", 265, 340)
+  :noon, "JOSÉ"                => (73, "f84c5672", 153, 230)
+}
+
 // A link that was made by the first release, with an unsteady hand, and what it scored then.
 pub data OldLink { sky: Text, greeting: Text, cloud: Text, points: Int, dots: Int }
 
