@@ -26,6 +26,7 @@ pub fn entries(keys: [Text]) -> List<Entry> {
 
   // A greeting that's in the journal, the spares and the drawings is still listed once.
   claim every entry: Entry { result.count(other => other == entry) <= 1 }
+  claim every i in 1..result.size { result[i - 1].rank() <= result[i].rank() }
 
   var found = List<Entry>()
   for key in keys {

@@ -87,10 +87,25 @@ pub fn Level.new(greeting: Str, forecast: Forecast) -> Level fails Refusal {
 
 // A greeting on these lines, which hang from `top`, with as much vapor as that calls for.
 pub fn Level.given_room(greeting: Str, lines: [Text], top: Vector, forecast: Forecast) -> Level {
+  claim if succeeds { result.greeting == greeting and result.has_room_in(forecast) }
+
   traced(greeting, lines, lettering.stack(lines, top), forecast, is_given_room: true)
 }
 
+// It has the forecast's wind and tick, and the vapor that goes with being given room.
+pub spec fn Level.has_room_in(self, forecast: Forecast) -> Bool {
+  identical(@forecast, Forecast {
+    ..forecast,
+    vapor: vapor_with_room(@answer.size, forecast.vapor),
+  })
+}
+
 pub fn vapor_with_room(needed: Size, least: Size) -> Size {
+  // It's the least multiple of ten that's a quarter more than is needed, unless `least` is more.
+  claim result >= least and 4 * result >= 5 * needed
+  claim result == least or (result % 10 == 0 and 4 * (result - 10) < 5 * needed)
+  claim result % 10 == 0 or 4 * (result - result % 10) >= 5 * needed
+
   max((needed * 5).ceil_div(40) * 10, least)
 }
 

@@ -12,6 +12,9 @@ const most_lines = 3
 const place_gap = 5
 
 pub fn find(greeting: Str, forecast: Forecast) -> Level fails Refusal {
+  claim if succeeds { result.greeting == greeting and result.has_room_in(forecast) }
+  claim if succeeds { result.dots.all(is_in_view) }
+
   search(greeting, forecast) catch Misprint(misprint) { fail Refusal.misprint(misprint) }
 }
 

@@ -83,9 +83,19 @@ pub type Puzzle { pub readonly weather: Weather, pub readonly level: Level }
   // Whoever names the same sky, in storage or in a link, gets the same wind and tick.
   claim identical(@level.forecast, Forecast { ..@weather.forecast(), vapor: @level.forecast.vapor })
 
+  // Nobody is set a dot that's out of the sky, or behind the balloon or the cloud bank.
+  claim @level.dots.all(is_in_view)
+
 pub fn Puzzle.new(weather: Weather, greeting: Str) -> Puzzle {
   claim if succeeds {
     result.weather == weather and result.level.greeting == greeting
+  }
+
+  // What can be written on the banner is set there, as it always was. Anything else is given room.
+  claim if Level(greeting, weather.forecast()) returns level and level.dots.all(is_in_view) {
+    succeeds and identical(result.level, level)
+  } else {
+    fails or result.level.has_room_in(weather.forecast())
   }
 
   forecast = weather.forecast()

@@ -2,8 +2,8 @@
 import browser
 import icons { Icon }
 import unicode
-import widgets/dialog
 import worker
+import widgets/dialog
 import ../paint/balloon
 import ../paint/brush { Brush }
 import ../paint/scenery
@@ -125,5 +125,9 @@ view Picture(puzzle: Puzzle) {
     scenery.cloud_bank(brush, puzzle.weather, 0.0)
   }
 
-  <canvas role="img" aria-label={puzzle.level.lines.join(" above ")} on.mount={paint(element)}></canvas>
+  <canvas
+    role="img"
+    aria-label={puzzle.level.lines.join(" above ")}
+    on.mount={paint(element)}
+  ></canvas>
 }

@@ -1,9 +1,9 @@
 // The way back to each greeting of the player's own.
-import extra/data_table { Query }
 import fields
 import icons { Icon }
-import widgets/dialog
 import worker
+import extra/data_table { Query }
+import widgets/dialog
 import ./verdict { Stars }
 import ../rules/album { Standing }
 import ../rules/weather { Puzzle, Weather }
@@ -38,7 +38,8 @@ lazy view Album(on.close) {
     data_table.column("best", "Best", sortable: false, has_data: false),
   ]
 
-  live table = data_table.table(@rows, row => row.key, @columns, Query { page_size: max(@rows.size, 1) })
+  live table =
+    data_table.table(@rows, row => row.key, @columns, Query { page_size: max(@rows.size, 1) })
 
   // No score is saved, so each is worked out afresh. The rows can be chosen in the meantime.
   task score_rows {
@@ -65,20 +66,31 @@ lazy view Album(on.close) {
   <dialog.Dialog class="album" aria-label="Your greetings" on.close={on.close()}>
     <h2>"Your greetings"</h2>
     if drafts.are_refused {
-      <p class="warning">"This browser wouldn’t read all that it has kept, so some may be missing."</p>
+      <p class="warning">
+        "This browser wouldn’t read all that it has kept, so some may be missing."
+      </p>
     }
     if not @rows.is_empty() {
       <data_table.Table table={@table} label="Your greetings" cards={false} class="rows">
         view cell(row, field) {
           match field {
-            "greeting" => <button class="plain row-link" autofocus={@rows.first() == row} aria-label="{row.greeting} in {row.weather.title}" on.click={play(row)}>{row.greeting}</button>
+            "greeting" => <button
+              class="plain row-link"
+              autofocus={@rows.first() == row}
+              aria-label="{row.greeting} in {row.weather.title}"
+              on.click={play(row)}
+            >
+              {row.greeting}
+            </button>
             "weather" => "{row.weather.title}"
             else => <Result standing={@standings.get(row.key)}/>
           }
         }
       </data_table.Table>
     } else if drafts.have_loaded or drafts.are_refused {
-      <p>"None yet. Choose Write your own, pick a sky and start drawing, and it’ll be listed here."</p>
+      <p>
+        "None yet. Choose Write your own, pick a sky and start drawing, and it’ll be listed here."
+      </p>
     } else {
       <p>"Looking…"</p>
     }
@@ -88,7 +100,9 @@ lazy view Album(on.close) {
 
 view Result(standing: Standing?) {
   match standing {
-    some(:best(points, dots, stars)) => { <span class="points">"{points} of {dots}"</span>" "<Stars count={stars}/> }
+    some(:best(points, dots, stars)) => {
+      <span class="points">"{points} of {dots}"</span>" "<Stars count={stars}/>
+    }
     some(:not_flown) => <span class="muted">"Not flown yet"</span>
     else => <span class="muted">"Scoring…"</span>
   }
