@@ -36,6 +36,7 @@ test "nothing can be played without words, or with a letter that can't be writte
   expect findings(tab, "  ") == List.filled(8, "Waiting for a greeting")
   expect findings(tab, "Hi @ home") == List.filled(8, "The cloud folk can’t write “@”")
   expect findings(tab, "Hi\u{200b}") == List.filled(8, "The cloud folk can’t write U+200B")
+  expect findings(tab, "Q\u{301}") == List.filled(8, "The cloud folk can’t write U+0301")
   expect findings(tab, "I".repeat(31)) == List.filled(8, "It has 31 characters, and the most is 30")
   expect tab.count(css("dialog li button")) == 0
   tab.click("Cancel")

@@ -38,8 +38,8 @@ fn explain(refusal: Refusal, weather: Weather) -> Text {
 
 // One that wouldn't show between quotes goes by its number.
 fn name(letter: Char) -> Text {
-  is_blank = not unicode.is_printable(letter) or unicode.is_default_ignorable(letter)
-  if is_blank { "U+{Int(letter).hex(4).upper_ascii()}" } else { "“{letter}”" }
+  is_unseen = not unicode.is_printable(letter) or unicode.is_default_ignorable(letter)
+  if is_unseen or unicode.mark_category(letter) is not none { "U+{Int(letter).hex(4).upper_ascii()}" } else { "“{letter}”" }
 }
 
 pub view OwnGreeting() {
@@ -66,7 +66,10 @@ view Chooser(on.close) {
       "A name or a short greeting"
       <input autofocus autocomplete="off" value={edit @typed}/>
     </label>
-    <p class="muted">"It’s traced backward through each wind, to see where it can be written."</p>
+    <p class="muted">
+      "Up to {lettering.most_characters} characters. "
+      "It’s traced backward through each wind, to see where it can be written."
+    </p>
     <ul>
       for weather in Weather.all {
         <SkyChoice weather={weather} greeting={@greeting} on.choose={play(value)}/>
