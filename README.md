@@ -4,7 +4,7 @@ The cloud folk want to greet a passing balloon, but the wind stretches whatever 
 write it crooked, upwind, and let the air put it straight just as the visitors arrive.
 
     stet run --watch    # serves it at http://127.0.0.1:8080
-    stet test --scripts # the page's tests need Chromium, and the script in test/ needs Python
+    stet test --scripts # the page's tests need Chromium, and the scripts in test/ need Python
     stet release        # writes the site to site/dist
 
 It's written in Stet, whose pages are experimental. It has been tried only in Chromium.
@@ -44,7 +44,7 @@ A greeting has up to 30 characters: A to Z, 0 to 9, spaces, `! ? ' , . - &`, and
 Á À Â Ä Ã Å Ç É È Ê Ë Í Ì Î Ï Ñ Ó Ò Ô Ö Õ Ú Ù Û Ü. Small letters, a curly apostrophe that faces
 either way, and a letter followed by a combining accent spell the same greeting, typed or in a link.
 The characters are counted after that, with single spaces between the words. Any other character is
-refused by name.
+refused by name, or by its number if it wouldn't show, as a no-break space wouldn't.
 
 **Where it goes.** Each sky has a banner, where its own greeting is written. A greeting that can be
 written there, on one line and with the sky's vapor, is set there as it always was. One that's too
@@ -55,15 +55,18 @@ behind the balloon is *given room*, by this rule:
    36 pixels between the lowest stroke of one and the highest of the next, accents included.
 2. One line is tried, then two, then three. Of the ways to break it into so many, the one whose
    longest line is shortest comes first, and in a tie, the one that breaks earlier.
-3. It's tried at every fifth pixel, across and down. A place is open if each dot is 18 pixels clear
-   of the sky's edges, the balloon, the cloud bank and the folk, and starts 4 pixels inside the sky.
-4. It takes the open place that's nearest to the average of them all, and in a tie, the higher and
-   then the one further left. If its hints wouldn't score full marks there, it takes the next.
+3. Each way is tried at every fifth pixel, across and down. A place is open if each dot is 18 pixels
+   clear of the sky's edges, the balloon, the cloud bank and the folk, and starts at least 4 pixels
+   inside the sky.
+4. The first way that has open places takes the one that's nearest to their average, and in a tie,
+   the higher and then the one further left. If its hints wouldn't score full marks there, the
+   search goes on.
 5. Its vapor is a quarter more than it needs, rounded up to a multiple of ten, or the sky's own if
    that's more. The wind, tick, feather and scoring are the sky's.
 
-If there's no place, the refusal names each word that has none in that sky even by itself. Hints go
-letter by letter in reading order, each accent with its letter.
+If there's no place, the refusal names each word that has none in that sky even by itself. Three
+lines only just fit above the balloon, so most three-line greetings with an accent have no room.
+Hints go letter by letter in reading order, each accent with its letter.
 
 **Your greetings** has a row for each greeting and sky with a best, a spare or an unfinished drawing
 in this browser, apart from a sky's own greeting in that sky. It's sorted by greeting, where an
@@ -75,22 +78,32 @@ The proofs are about the functions in rules/. No proof says what a view draws, o
 hands those functions the open puzzle. That's tested, in Chromium.
 
 **The wind is identical on every attempt.** It's proved that where a puff lands depends only on its
-starting pixel and the level, and that a sky always has the same wind, tick and vapor, whatever the
+starting pixel and the level, and that a sky always has the same wind and tick, whatever the
 greeting. The score is settled before the animation starts. It's proved that the track which is
 animated passes through the scored landing at the announced tick. The wind's arithmetic, picking a
 frame from the track, and that the frame rate and a hidden tab change nothing are only tested.
 
-**A sky never changes once it has shipped,** so old bests and links, which hold a drawing and no
-score, always score as they did. This is only tested. rules/shipped.tests has what the first release
-gave for each sky's wind, tick, vapor and dots, for every letter, and for ten links. To change a
-sky, add a new one.
+**A sky or a layout never changes once it has shipped,** so the same greeting in the same sky is the
+same puzzle for everyone, and old bests and links, which hold a drawing and no score, always score
+as they did. This is only tested. rules/shipped.tests has what was first released for each sky's
+wind, tick, vapor and dots, for every character, for greetings that are given room in each sky, and
+for ten links. To change a sky, add a new one.
+
+**Room is given only where it's needed.** It's proved that a greeting which can be written in view
+on its sky's banner is set there, with the sky's vapor, and that any other that's offered gets the
+vapor in step 5 above. It's checked on every call, and so proved of every puzzle, that no dot is out
+of the sky or in the areas that are kept for the balloon and the cloud bank. That those areas hold
+what's painted is only tested. So are the spelling, the 30 characters, breaking and spacing the
+lines, the choice of place and the refusals. A slow search checks that fewer lines wouldn't do.
 
 **The score is the dots covered, minus the stray puffs, at the announced tick.** It's proved that
 an attempt is scored that way from where its puffs land, and that a puff reaches 18 pixels, give or
 take rounding. It's also proved that a dot counts once, that full marks go only to a whole greeting
 with no strays, that a puff which hits never costs a point, and that one which misses costs exactly
 one. It's proved that the puffs counted as strays are the ones picked out to be marked, that stars
-come at exactly 35%, 65% and 90%, and that the goals are the least scores which earn them.
+come at exactly 35%, 65% and 90%, and that the goals are the least scores which earn them. It's
+proved that the dots picked out as missed are the ones that earned no point. When they're crossed,
+and that it's for the last flight, are only tested.
 
 **Every greeting is traced backward first, and has to fit the sky and the vapor.** This is checked
 on every call that makes a level: at build time for the eight greetings, and in the browser for your
@@ -123,7 +136,7 @@ including those that are added later:
 - Claims in app.stet say that the journal's text is written, and `spares.keep` is called, only while
   logging a flight, and that a flight is logged only as it lands.
 - The spares are private to state/spares, and package.stet lets other modules call only its
-  `best_of` and `keep`. So a new function that removes one can't be called.
+  `puzzle_keys`, `best_of` and `keep`. So a new function that removes one can't be called.
 - package.stet lets only state/journal, state/spares and state/drafts use storage.
 
 It can't tell one stored file from another, so it wouldn't see a task that's added to state/spares,
@@ -154,12 +167,18 @@ A best can still be lost in these three ways, which are accepted limits:
   damaged.
 - Two windows land flights in the same puzzle within a few milliseconds.
 
+**Every own greeting with a best or a kept drawing is listed, once for each sky.** It's proved that
+the journal gives the key of every logbook that has a best, and that a list of keys gives just the
+own greetings that they name, each once. Gathering the keys from the journal, the spares and the
+drawings is only tested, as are the order, the scores, and dropping a row that damage has left with
+nothing to open. If the browser refuses to read what's kept, the list says that some may be missing.
+
 **A link plays the drawing that was sent, or none.** Its drawing comes last, and begins with a count
 of its puffs, as in `cloud=x3-7c5t6g7r5ma5`. Cut anywhere in that, it gets the "torn by the wind"
 warning, and cut earlier, it at most opens a puzzle. It's proved that a drawing which is spelled out
 for a link reads back puff for puff, and that no shorter start of that text holds any puffs. The
 rest of the link, and the warning, are only tested. A link with a character changed may spell
-another drawing.
+another drawing. The longest link that has been found has 1,700 puffs, and is under 7,000 bytes.
 
 Old links have no count, and it's proved that their drawings still read back. One of those that's
 cut between two puffs can't be told from a shorter drawing.
@@ -170,23 +189,28 @@ Undo takes that back. If the browser refuses the read, the player can still draw
 the new drawing isn't saved. This is only tested, by test/opening.py, which holds back or refuses
 the read in a real Chromium.
 
+**Tracing doesn't hold up the page.** Write your own and Your greetings do it in workers, or on the
+page if there are none. Opening a link or a row traces that one greeting on the page. This is only
+tested, by test/largest.py, which times the hardest greetings and fifty rows in a real Chromium.
+
 Everything else is only tested: keeping an unfinished drawing, earning hints, Undo, the controls and
 what's painted. The page tests read back the figures and the canvas's pixels. They look at the
 flight, the loop, the stars, a ghost, a hint, the feather and the pen's ring in every sky. Of the
-scenery, only the balloon's arrival and the currents have tests.
+scenery, only the balloon's arrival, the currents and what could hide a dot have tests.
 
 ## The code
 
-It's all in site/src, apart from the script in test/.
+It's all in site/src, apart from the scripts in test/.
 
 | Folder | What's in it |
 |-|-|
-| rules/ | The wind, the score, lettering, levels and logbooks, with their claims. It has no vars or views. |
+| rules/ | The wind, the score, lettering, finding room, levels and logbooks, with their claims. It has no vars or views. |
 | state/ | What changes as you play, and saving it |
 | paint/ | What goes on a canvas |
 | views/ | The markup |
 
-The page uses Stet's look, icons, tabs, dialog, toasts, shortcuts and extra/undo. It leaves out
-tooltips, since the buttons have words wherever there's room, and extra/data_table, since the skies
-in Write your own are a list of choices with nothing to sort or filter. It also leaves out
-extra/zoomable and extra/gestures, since a drag draws, and aiming needs the whole sky in view.
+The page uses Stet's look, icons, tabs, dialog, toasts, shortcuts and extra/undo, and
+extra/data_table for Your greetings. The skies in Write your own aren't a table, since they're a
+list of choices with nothing to sort or filter. It leaves out tooltips, since the buttons have words
+wherever there's room. It also leaves out extra/zoomable and extra/gestures, since a drag draws, and
+aiming needs the whole sky in view.
