@@ -39,7 +39,11 @@ fn explain(refusal: Refusal, weather: Weather) -> Text {
 // One that wouldn't show between quotes goes by its number.
 fn name(letter: Char) -> Text {
   is_unseen = not unicode.is_printable(letter) or unicode.is_default_ignorable(letter)
-  if is_unseen or unicode.mark_category(letter) is not none { "U+{Int(letter).hex(4).upper_ascii()}" } else { "“{letter}”" }
+  if is_unseen or unicode.mark_category(letter) is not none {
+    "U+{Int(letter).hex(4).upper_ascii()}"
+  } else {
+    "“{letter}”"
+  }
 }
 
 pub view OwnGreeting() {
