@@ -74,6 +74,10 @@ test "an earlier release's bests are listed with their stars, and damage is pass
     == ["HI Thermal -1 of 31 ★★★", "SOPHIE Thermal 89 of 89 ★★★"]
   expect [1, 2].map(row => tab.name_of(css("dialog tbody tr:nth-child({row}) .stars")))
     == ["0 of 3 stars", "3 of 3 stars"]
+
+  // The middle of a row is its sky, and the whole row can be pressed.
+  tab.click(css("dialog tbody tr:first-child"))
+  expect tab.address() == "/?sky=noon&greeting=HI" and tab.count(css("dialog")) == 0
 }
 
 test "the open list follows what another window draws and flies" {
