@@ -17,7 +17,9 @@ blue ring marks the pen's place. Then **let the wind blow**. Afterward you can r
 touch the drawing up or try again.
 
 - Your last five drawings stay in the sky as ghosts, marked with the puffs that hit and strayed.
-- Your best loops beside the sky. **Watch and share** gives a link that plays it for a friend.
+- Your best loops beside the sky, until you press **Use this one** beside another flight's score.
+  **Watch and share** gives a link that plays the looping drawing for a friend, and **Improve** puts
+  it on the easel.
 - **Write your own** traces a name or a short greeting through each wind, and shows where it fits.
 - **Your greetings** lists the ones that you've flown or begun, and takes you back to them.
 
@@ -32,9 +34,15 @@ The brief left these open:
 - A tie doesn't replace the best.
 - Leaving in mid-flight calls the flight off, with no score, ghost or best. The drawing stays on the
   easel.
-- Each puzzle's best, ghosts and unfinished drawing are kept in this browser. If two windows draw in
-  one puzzle, the drawing that was changed last is kept. Undo goes back to when the page was opened,
-  and there's no Redo.
+- Any flight that has landed can be chosen, whatever it scored, unless its drawing already loops.
+  The choice belongs to that greeting in that sky, and lasts until you choose another or a flight
+  there beats your best. Choosing adds no ghost, earns no hint and leaves the easel alone. It moves
+  the focus to Watch and share.
+- "Your best", the skies' stars and Your greetings go by your highest score, whatever loops. While
+  another drawing loops, a line under it says what that one scored.
+- Each puzzle's best, choice, ghosts and unfinished drawing are kept in this browser. If two windows
+  draw or choose in one puzzle, the later change is kept. Undo goes back to when the page was
+  opened, and there's no Redo.
 - While you touch up, a red cross marks each dot that the last flight missed. The crosses go with
   Try again, with a reload, or when Improve brings back some other drawing.
 
