@@ -1,7 +1,8 @@
-import test_tabs { BrowserTab, css, open_tab, wait }
+import test_tabs { css, open_tab, wait }
 import ./rules/postcard
 import ./rules/weather { Puzzle, Weather }
 import ./player { blow, color, draw, draw_stem, is_cloud, open_game, open_sky, open_with, slot }
+import ./player { shared_address }
 
 with test_tabs
 
@@ -61,13 +62,6 @@ test "a link is for the greeting that's open, and for the best that's on show" {
   // Another window beats it, with one stray in place of three.
   tab.store(:local, slot, `{"logbooks":{"dawn:BO":{"best":[{"x":33,"y":0}]}}}`)
   expect tab.value("Link to this animation").ends_with("?sky=dawn&greeting=BO&cloud=x1-1100")
-}
-
-// The link from Watch and share, without its site.
-fn shared_address(tab: BrowserTab) -> Text {
-  tab.click("Watch and share")
-  (_, query) = tab.value("Link to this animation").cut('?')
-  "/?{query else panic("a link has a query")}"
 }
 
 test "a link that has lost its last few characters is torn, and plays nothing" {

@@ -103,3 +103,10 @@ pub fn blow(tab: BrowserTab) {
 pub fn sum(tab: BrowserTab) -> Text { tab.texts(css(".verdict .sum")).join("") }
 
 pub fn open_sky(tab: BrowserTab, title: Str) { tab.click(css("[role=tab] .name", text: title)) }
+
+// The link from Watch and share, without its site. This leaves the dialog open.
+pub fn shared_address(tab: BrowserTab) -> Text {
+  tab.click("Watch and share")
+  (_, query) = tab.value("Link to this animation").cut('?')
+  "/?{query else panic("a link has a query")}"
+}

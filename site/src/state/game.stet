@@ -1,7 +1,9 @@
 // The puzzle that's being played, and the flight of the player's drawing through it.
+import ./choices
 import ./easel
 import ./journal
 import ../rules/attempt { Attempt, fly }
+import ../rules/choice { Choice }
 import ../rules/flight { Flight }
 import ../rules/score
 import ../rules/weather { Puzzle, Weather }
@@ -27,6 +29,12 @@ pub live arrival = @puzzle.level.forecast.arrival
 pub live logbook = journal.logbook_of(@puzzle)
 pub live best = fly(@puzzle.level, @logbook.best)
 pub live ghosts = @logbook.recent.filter_map(puffs => fly(@puzzle.level, puffs))
+
+// The drawing that loops beside the sky, that's shared, and that Improve brings back.
+pub live looping: Attempt? = match @best {
+  some(best) => choice.looping(@puzzle.level, best, choices.choice_of(@puzzle.key()))
+  none => none
+}
 
 pub live missed_dots = match @touching_up.get(@puzzle.key()) {
   some(flown) => score.missed_dots(@puzzle.level.dots, flown.landings)
@@ -77,9 +85,17 @@ task blow {
 
 fn land() {
   :flying(launch) = @phase else return
+  is_high_score = @best.map(best => launch.attempt.points() > best.points()) else true
+  if is_high_score { choices.forget(@puzzle.key()) }
   journal.record(@puzzle, launch.attempt.puffs)
   @touching_up[@puzzle.key()] = launch.attempt
   @phase = :landed(launch)
+}
+
+pub fn choose_landed_flight() {
+  if @phase is :landed(launch) and @best is some(best) {
+    choices.keep(@puzzle.key(), Choice(launch.attempt, best))
+  }
 }
 
 pub fn rewind_to(moment: Int) {
@@ -99,8 +115,8 @@ pub fn start_afresh() {
   easel.choose(:pen)
 }
 
-pub fn return_to_best() {
-  puffs = @best?.puffs else return
+pub fn return_to_looping() {
+  puffs = @looping?.puffs else return
   if @touching_up.get(@puzzle.key())?.puffs != puffs { _ = @touching_up.swap_remove(@puzzle.key()) }
   back_to_drawing()
   easel.redraw(puffs)

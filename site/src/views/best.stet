@@ -1,4 +1,4 @@
-// The best result so far, which loops beside the sky and can be watched at full size.
+// The best score so far, and the drawing that loops beside the sky and can be watched at full size.
 import icons { Icon }
 import ./show { OwnShow }
 import ./sky_loop { SkyLoop }
@@ -15,8 +15,8 @@ pub view Best() {
   }
 
   <section class="best">
-    if game.best is some(best) {
-      <Result best={best}/>
+    if game.best is some(best) and game.looping is some(looping) {
+      <Result best={best} looping={looping}/>
     } else if @example is some(example) {
       <h3>"Like this"</h3>
       <SkyLoop puzzle={game.puzzle} attempt={example}/>
@@ -27,21 +27,24 @@ pub view Best() {
   </section>
 }
 
-view Result(best: Attempt) {
+view Result(best: Attempt, looping: Attempt) {
   var is_watching = false
 
   <h3>
     <span class="points">"Your best: {best.points()} of {game.puzzle.level.dots.size}"</span>
     <Stars count={best.stars}/>
   </h3>
-  <SkyLoop puzzle={game.puzzle} attempt={best}/>
+  <SkyLoop puzzle={game.puzzle} attempt={looping}/>
+  if looping.puffs != best.puffs {
+    <p class="chosen">"Your choice: {looping.points()} of {game.puzzle.level.dots.size}"</p>
+  }
   <div class="actions">
-    <button on.click={@is_watching = true}><Icon name={icons.expand}/>"Watch and share"</button>
-    <button disabled={game.is_flying} on.click={game.return_to_best()}>
+    <button id="watch" on.click={@is_watching = true}><Icon name={icons.expand}/>"Watch and share"</button>
+    <button disabled={game.is_flying} on.click={game.return_to_looping()}>
       <Icon name={icons.pencil}/>"Improve"
     </button>
   </div>
   if @is_watching {
-    <OwnShow attempt={best} key={best.points()} on.close={@is_watching = false}/>
+    <OwnShow attempt={looping} key={looping.puffs} on.close={@is_watching = false}/>
   }
 }

@@ -1,4 +1,4 @@
-// A looping animation at full size: the player's own best, or one that a friend has sent.
+// A looping animation at full size: the player's own, or one that a friend has sent.
 import icons { Icon }
 import widgets/dialog
 import widgets/toasts

@@ -23,8 +23,19 @@ pub view Verdict(attempt: Attempt) {
       " = "
       <strong>{attempt.points()}</strong>
     </p>
+    if game.looping is some(looping) and looping.puffs != attempt.puffs { <UseThisOne/> }
     if attempt.stars > 0 { <Onward/> }
   </section>
+}
+
+view UseThisOne() {
+  // The button is about to go, so it hands the focus to what's likely to be wanted next.
+  fn choose() {
+    game.choose_landed_flight()
+    Window.focus("watch")
+  }
+
+  <button on.click={choose()}><Icon name={icons.repeat}/>"Use this one"</button>
 }
 
 view Onward() {
