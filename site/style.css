@@ -106,6 +106,7 @@ aside h3 { font: 1.15rem var(--font-heading) }
 .verdict { align-content: center; text-align: center }
 .verdict .stars { font-size: 2rem; line-height: 1 }
 .verdict .remark { color: white; font: italic 1.2rem var(--font-heading) }
+.verdict .in-use { line-height: 2rem }
 .sum strong { color: white; font-size: 1.35em }
 .covered { color: var(--gold) }
 .strays { color: var(--stray) }

@@ -1,7 +1,10 @@
-import test_tabs { BrowserTab, css, open_tab }
+import test_tabs { BrowserTab, css, open_tab, wait }
 import ./rules/postcard
 import ./rules/sky { Spot }
-import ./player { blow, draw, draw_stem, open_game, shared_address, sum, vapor }
+import ./player {
+  blow, color, draw, draw_hi, draw_stem, draw_strays, is_cloud, open_game, open_sky,
+}
+import ./player { shared_address, slot, sum, vapor }
 
 with test_tabs
 
@@ -114,4 +117,35 @@ test "a choice outlasts its ghost" {
   for x in 100..=150 by 10 { fly_afresh(tab, it => draw(it, [(x, 60)])) }
   tab.reload()
   expect ghosts(tab) == ["-1", "-1", "-1", "-1", "-1"] and shared(tab).size == 21
+}
+
+test "the focus goes on to Watch and share, from a key or a finger" {
+  set_time_limit(2m)
+  tab = open_game(has_touch: true)
+  tab.resize(390, 800)
+  fly_afresh(tab, draw_a)
+  fly_afresh(tab, draw_b)
+  tab.focus("Try again")
+  tab.press("tab")
+  expect tab.is_focused(use) and not tab.overflows_horizontally(css("html"))
+  tab.press("space")
+  expect tab.is_focused("Watch and share") and tab.count(css("dialog")) == 0
+  expect shared(tab).size == 21
+
+  fly_afresh(tab, draw_a)
+  tab.tap(use)
+  expect tab.is_focused("Watch and share") and shared(tab).size == 23
+}
+
+test "the way on to the next sky doesn't slide under a double click" {
+  set_time_limit(2m)
+  tab = open_game()
+  fly_afresh(tab, draw_hi)
+  expect not tab.is_visible("This one loops now.")
+  tab.click("Touch up")
+  draw_strays(tab)
+  blow(tab)
+  before = tab.bounding_box("On to Crosswind").y
+  tab.click(use)
+  expect tab.is_visible("This one loops now.") and tab.bounding_box("On to Crosswind").y == before
 }

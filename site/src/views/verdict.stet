@@ -23,19 +23,27 @@ pub view Verdict(attempt: Attempt) {
       " = "
       <strong>{attempt.points()}</strong>
     </p>
-    if game.looping is some(looping) and looping.puffs != attempt.puffs { <UseThisOne/> }
+    <UseThisOne attempt={attempt}/>
     if attempt.stars > 0 { <Onward/> }
   </section>
 }
 
-view UseThisOne() {
+view UseThisOne(attempt: Attempt) {
+  var was_pressed = false
+
   // The button is about to go, so it hands the focus to what's likely to be wanted next.
   fn choose() {
     game.choose_landed_flight()
+    @was_pressed = true
     Window.focus("watch")
   }
 
-  <button on.click={choose()}><Icon name={icons.repeat}/>"Use this one"</button>
+  if game.looping?.puffs != attempt.puffs {
+    <button on.click={choose()}><Icon name={icons.repeat}/>"Use this one"</button>
+  } else if @was_pressed {
+    // This holds the button's place, or a double click would go on to the next sky.
+    <p class="in-use">"This one loops now."</p>
+  }
 }
 
 view Onward() {
