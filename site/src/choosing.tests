@@ -1,9 +1,9 @@
+import json
 import test_tabs { BrowserTab, css, open_tab, wait }
 import ./rules/postcard
 import ./rules/sky { Spot }
-import ./player {
-  blow, color, draw, draw_hi, draw_stem, draw_strays, is_cloud, open_game, open_sky,
-}
+import ./rules/weather { Puzzle }
+import ./player { blow, color, draw, draw_hi, draw_stem, draw_strays, is_cloud, open_game }
 import ./player { shared_address, slot, sum, vapor }
 
 with test_tabs
@@ -148,4 +148,159 @@ test "the way on to the next sky doesn't slide under a double click" {
   before = tab.bounding_box("On to Crosswind").y
   tab.click(use)
   expect tab.is_visible("This one loops now.") and tab.bounding_box("On to Crosswind").y == before
+}
+
+test "a worse flight can loop, and choosing it changes no score, ghost, hint or drawing" {
+  set_time_limit(2m)
+  tab = open_game()
+  tab.set_reduced_motion(true)
+  fly_afresh(tab, draw_hi)
+  fly_afresh(tab, draw_strays)
+
+  // The small loop holds still at the arrival. These are on the H's stem, and on the strays.
+  clouds = [(554.0, 203.0), (410.0, 46.0)]
+  expect clouds.map(((x, y)) => is_cloud(color(tab, x, y, on: css(".best canvas"))))
+    == [true, false]
+  expect tab.count(css(".chosen")) == 0
+  tab.click(use)
+  expect clouds.map(((x, y)) => is_cloud(color(tab, x, y, on: css(".best canvas"))))
+    == [false, true]
+  expect tab.texts(css(".best .points, .chosen"))
+    == ["Your best: 41 of 41", "Your choice: -3 of 41"]
+  for stars in [".best .stars", "[aria-selected=true] .stars"] {
+    expect tab.attribute(css(stars), "aria-label") == "3 of 3 stars"
+  }
+
+  expect ghosts(tab) == ["-3", "41"] and vapor(tab) == "Vapor 127 of 130"
+  tab.click("Touch up")
+  tab.click("Undo")
+  expect vapor(tab) == "Vapor 130 of 130"
+
+  // It's the best that has to be beaten, and not the choice.
+  fly_afresh(tab, draw_a)
+  expect tab.is_visible(use) and shared(tab).size == 3
+}
+
+test "two flights and a choice earn two hints" {
+  set_time_limit(2m)
+  tab = open_game("/?sky=noon")
+  for x in [100, 110] { fly_afresh(tab, it => draw(it, [(x, 20)])) }
+  for label in [use, "Touch up"] { tab.click(label) }
+  for _ in 0..2 { tab.click("Show where a letter starts") }
+  expect tab.is_disabled("Your next flight earns a hint")
+}
+
+test "windows that choose side by side keep a choice for each greeting in each sky" {
+  set_time_limit(3m)
+  tabs =
+    ["dawn&greeting=HI", "dawn&greeting=BO", "noon&greeting=BO"].map(it => open_game("/?sky={it}"))
+  for i, tab in tabs {
+    for x in [100, 110 + 10 * i] { fly_afresh(tab, it => draw(it, [(x, 20)])) }
+  }
+
+  for done, tab in tabs {
+    tab.click(use)
+    for i, other in tabs {
+      expect shared(other) == [Spot { x: if i <= done { 110 + 10 * i } else { 100 }, y: 20 }]
+    }
+  }
+
+  // Nor does a high score end another puzzle's choice.
+  fly_afresh(tabs[0], draw_a)
+  for tab in tabs { tab.reload() }
+  expect tabs.map(tab => shared(tab)[0].x) == [236, 120, 130]
+}
+
+test "a link that's on show follows another window's choice, though the score is the same" {
+  set_time_limit(2m)
+  (one, other) = (open_game(), open_game())
+  fly_afresh(one, draw_a)
+  fly_afresh(one, draw_b)
+  expect puffs_in(shared_address(other)).size == 23
+  one.click(use)
+  wait(1s)
+  other.click("Copy link")
+  expect puffs_in(other.copied() else "").size == 21
+}
+
+test "a choice outlasts the journal, and a flight that beats only what's left of that" {
+  set_time_limit(2m)
+  tab = open_with_b_chosen()
+  tab.store(:local, slot, none)
+  tab.reload()
+  fly_afresh(tab, draw_strays)
+  tab.reload()
+  expect shared(tab).size == 21
+}
+
+const record = "{slot}.choices/dawn:HI"
+
+test "a damaged choice leaves the best to loop, and another can be made" {
+  set_time_limit(2m)
+  tab = open_with_b_chosen()
+  for damaged in [
+    `{"puffs":[],"high_score":10}`,
+    `{"puffs":[{"x":-4,"y":9}],"high_score":10}`,
+    `{`,
+  ] {
+    tab.store_file(record, damaged.bytes)
+    wait(1s)
+    expect shared(tab).size == 23
+    tab.click(use)
+    expect shared(tab).size == 21
+  }
+}
+
+test "a high score takes over from a choice whose best has been lost" {
+  tab = open_game()
+  tab.store_file(record, `{"puffs":[{"x":4,"y":9}],"high_score":41}`.bytes)
+  tab.reload()
+  fly_afresh(tab, draw_a)
+  expect not tab.is_visible(use) and shared(tab).size == 23
+}
+
+test "a choice that can't be saved still loops, and the player is told" {
+  tab = open_game()
+  fly_afresh(tab, draw_a)
+  fly_afresh(tab, draw_b)
+  tab.set_storage_full(true)
+  tab.click(use)
+  wait(1s)
+  expect tab.has_text(css("body"), "Your changes couldn't be saved on this device.")
+  tab.click("Dismiss")
+  expect shared(tab).size == 21
+}
+
+test "a second HAPPY BIRTHDAY with full marks is chosen from a phone's keyboard" {
+  set_time_limit(4m)
+  level = Puzzle(:noon, "HAPPY BIRTHDAY").level
+  tab = open_game("/?sky=noon")
+  tab.set_reduced_motion(true)
+  fly_afresh(tab, draw_strays)
+  hello = copied_link(tab)
+
+  // The answer is what the hints draw. long_greetings.tests draws it by hand, which is slow.
+  drawing = `{"puffs":` + json.encode(level.answer) + `}`
+  tab.store_file("{slot}.drafts/noon:HAPPY BIRTHDAY", drawing.bytes)
+  tab.visit("/?sky=noon&greeting=HAPPY%20BIRTHDAY")
+  blow(tab)
+  tab.click("Touch up")
+  stem = level.traces[0].strokes[0].filter_map(point => Spot.near(point))
+  draw(tab, stem.map(spot => (spot.x, spot.y)))
+  blow(tab)
+  expect ghosts(tab) == ["155", "155"] and shared(tab) == level.answer
+
+  tab.resize(390, 800)
+  tab.press_in(use, "enter")
+  expect tab.is_focused("Watch and share")
+  second = shared(tab)
+  expect second.size > level.answer.size and second[..level.answer.size] == level.answer
+  expect vapor(tab) == "Vapor {430 - second.size} of 430"
+
+  tab.click("Your greetings")
+  wait(1s)
+  expect tab.texts(css("dialog tbody tr")) == ["HAPPY BIRTHDAY Thermal 155 of 155 ★★★"]
+  expect tab.attribute(css("dialog .stars"), "aria-label") == "3 of 3 stars"
+  tab.visit("/?sky=noon")
+  expect copied_link(tab) == hello
 }
