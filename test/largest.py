@@ -82,6 +82,23 @@ def fifty_rows_are_scored(player):
     assert has_worker(player) and "may be missing" not in player.text("dialog")
 
 
+def the_largest_drawing_is_chosen(player):
+    best = [{"x": 100 + i % 800, "y": 100 + i // 800} for i in range(1699)]
+    journal = {"logbooks": {f"night:{HARDEST[0]}": {"best": best}}}
+    player.open()
+    player.tab.run(f"localStorage['written-in-wind'] = JSON.stringify({json.dumps(journal)})")
+    player.tab.visit(f"/?sky=night&greeting={HARDEST[0].replace(' ', '+')}")
+    player.expect_vapor(1700, 1700)
+    player.click("Improve")
+    player.draw([(10, 10)])
+    player.click("Let the wind blow")
+    player.await_verdict()
+    player.tab.run("setTimeout(() => document.querySelector('.verdict button').click(), 200)")
+    expect_smooth(player, "1700 puffs chosen", lambda: count(player, ".chosen") == 1)
+    player.click("Watch and share")
+    assert "&cloud=x1700-" in player.tab.run("document.querySelector('dialog input').value")
+
+
 def a_browser_that_refuses_workers_and_records_still_answers(player):
     refusal = "window.Worker = class extends Worker { constructor() { super('/missing.js') } }"
     player.tab.call("Page.addScriptToEvaluateOnNewDocument", source=refusal)
@@ -96,6 +113,7 @@ def a_browser_that_refuses_workers_and_records_still_answers(player):
 for test in [
     every_sky_answers_in_time,
     fifty_rows_are_scored,
+    the_largest_drawing_is_chosen,
     a_browser_that_refuses_workers_and_records_still_answers,
 ]:
     with new_player() as player:
