@@ -39,7 +39,9 @@ view Result(best: Attempt, looping: Attempt) {
     <p class="chosen">"Your choice: {looping.points()} of {game.puzzle.level.dots.size}"</p>
   }
   <div class="actions">
-    <button id="watch" on.click={@is_watching = true}><Icon name={icons.expand}/>"Watch and share"</button>
+    <button id="watch" on.click={@is_watching = true}>
+      <Icon name={icons.expand}/>"Watch and share"
+    </button>
     <button disabled={game.is_flying} on.click={game.return_to_looping()}>
       <Icon name={icons.pencil}/>"Improve"
     </button>
