@@ -145,17 +145,17 @@ including those that are added later:
   logging a flight, and that a flight is logged only as it lands.
 - The spares are private to state/spares, and package.stet lets other modules call only its
   `puzzle_keys`, `best_of` and `keep`. So a new function that removes one can't be called.
-- package.stet lets only state/journal, state/spares and state/drafts use storage.
+- package.stet lets only state/journal, state/spares, state/drafts and state/choices use storage.
 
 It can't tell one stored file from another, so it wouldn't see a task that's added to state/spares,
-or code in one of those three modules that opens the spares' files afresh by their name. For that,
+or code in one of those four modules that opens the spares' files afresh by their name. For that,
 controls.tests uses each control, and checks that neither copy has changed.
 
 **Damage to what's saved costs only the damaged part.** In the journal, a damaged puff is dropped,
 and the rest of its drawing is kept and scored as it stands. It's proved that once the text has been
 split into logbooks and their parts, each logbook is read without regard to the others, and a best
-keeps every puff that can be read. The splitting, and mending the ghosts, are only tested. A spare
-or an unfinished drawing is a record of its own, which is read whole or not at all.
+keeps every puff that can be read. The splitting, and mending the ghosts, are only tested. A spare,
+a choice or an unfinished drawing is a record of its own, which is read whole or not at all.
 
 If the text can't be split up, since it isn't JSON or repeats a name, what couldn't be split starts
 afresh. At the next flight, the old text is copied to the key `written-in-wind.unread`, or to
@@ -174,6 +174,21 @@ A best can still be lost in these three ways, which are accepted limits:
 - It has no spare, since its puzzle was last flown in a release that kept none, and the text is
   damaged.
 - Two windows land flights in the same puzzle within a few milliseconds.
+
+**A chosen flight loops until the best is beaten.** It's proved, of the function that picks the
+looping drawing, that it gives the best if nothing was chosen, and otherwise the chosen drawing,
+whatever that scored. It's proved that logging a flight which beats the best makes that the one
+that's picked, and that logging any other leaves the choice. The button, the focus and keeping the
+choice are only tested. So are these two rules:
+
+- **The link that's copied plays the drawing that's looping, puff for puff,** even if that changes
+  while Watch and share is open.
+- **Choosing in one puzzle changes nothing in another.** Each choice is a record of its own, in
+  IndexedDB, apart from the journal.
+
+The best loops in the moment before a choice has loaded, or if the choice can't be read. One that
+can't be saved lasts until the page closes, and the page says that it couldn't save.
+test/choosing.py holds back or refuses the read in a real Chromium.
 
 **Every own greeting with a best or a kept drawing is listed, once for each sky.** It's proved that
 the journal gives the key of every logbook that has a best, and that a list of keys gives just the
@@ -212,7 +227,7 @@ It's all in site/src, apart from the scripts in test/.
 
 | Folder | What's in it |
 |-|-|
-| rules/ | The wind, the score, lettering, finding room, levels and logbooks, with their claims. It has no vars or views. |
+| rules/ | The wind, the score, lettering, finding room, levels, logbooks and choices, with their claims. It has no vars or views. |
 | state/ | What changes as you play, and saving it |
 | paint/ | What goes on a canvas |
 | views/ | The markup |
