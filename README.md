@@ -176,7 +176,7 @@ A best can still be lost in these three ways, which are accepted limits:
 - Two windows land flights in the same puzzle within a few milliseconds.
 
 **A chosen flight loops until the best is beaten.** It's proved, of the function that picks the
-looping drawing, that it gives the best if nothing was chosen, and otherwise the chosen drawing,
+looping drawing, that it gives the best if nothing was chosen, and a flight that's just been chosen,
 whatever that scored. It's proved that logging a flight which beats the best makes that the one
 that's picked, and that logging any other leaves the choice. The button, the focus and keeping the
 choice are only tested. So are these two rules:
