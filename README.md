@@ -83,7 +83,11 @@ accent only breaks a tie, and then by the skies' order.
 ## The rules, and how they're kept
 
 The proofs are about the functions in rules/. No proof says what a view draws, or that the page
-hands those functions the open puzzle. That's tested, in Chromium.
+hands those functions the open puzzle. That's tested, in Chromium. REVIEWS.md lists the cases in
+which a rule below is known to be broken.
+
+A *puzzle*, or *level*, is one greeting in one sky. Its *logbook* holds its best and its ghosts. The
+*journal* is all the logbooks, saved as one text, and a *spare* is a second copy of a best.
 
 **The wind is identical on every attempt.** It's proved that where a puff lands depends only on its
 starting pixel and the level, and that a sky always has the same wind and tick, whatever the
@@ -97,21 +101,26 @@ as they did. This is only tested. rules/shipped.tests has what was first release
 wind, tick, vapor and dots, for every character, for greetings that are given room in each sky, and
 for ten links. To change a sky, add a new one.
 
-**Room is given only where it's needed.** It's proved that a greeting which can be written in view
-on its sky's banner is set there, with the sky's vapor, and that any other that's offered gets the
-vapor in step 5 above. It's checked on every call, and so proved of every puzzle, that no dot is out
-of the sky or in the areas that are kept for the balloon and the cloud bank. That those areas hold
-what's painted is only tested. So are the spelling, the 30 characters, breaking and spacing the
-lines, the choice of place and the refusals. A slow search checks that fewer lines wouldn't do.
+**Room is given only where it's needed.** It's proved that a greeting stays on its sky's banner,
+with the sky's vapor, if tracing it there succeeds and no dot is hidden. It's also proved that any
+other greeting that's offered gets the vapor in step 5 above.
 
-**The score is the dots covered, minus the stray puffs, at the announced tick.** It's proved that
-an attempt is scored that way from where its puffs land, and that a puff reaches 18 pixels, give or
-take rounding. It's also proved that a dot counts once, that full marks go only to a whole greeting
-with no strays, that a puff which hits never costs a point, and that one which misses costs exactly
-one. It's proved that the puffs counted as strays are the ones picked out to be marked, that stars
-come at exactly 35%, 65% and 90%, and that the goals are the least scores which earn them. It's
-proved that the dots picked out as missed are the ones that earned no point. When they're crossed,
-and that it's for the last flight, are only tested.
+Every puzzle is checked as it's made, so it's proved that none has a dot out of the sky, or in the
+areas that are kept for the balloon and the cloud bank. That the scenery stays inside those areas is
+only tested. So are the spelling, the 30 characters, breaking and spacing the lines, the choice of
+place, the refusals, and that fewer lines wouldn't do.
+
+**The score is the dots covered, minus the stray puffs, at the announced tick.** It's proved that:
+
+- An attempt is scored that way from where its puffs land, and a puff reaches 18 pixels, give or
+  take rounding.
+- A dot counts once, and full marks go only to a whole greeting with no strays.
+- A puff that hits never costs a point, and one that misses costs exactly one.
+- Stars come at exactly 35%, 65% and 90%, and the goals are the least scores that earn them.
+- The puffs to mark as strays are the ones that cost a point, and the dots to cross as missed are
+  the ones that earned none.
+
+When the crosses show, and that they're for the last flight, are only tested.
 
 **Every greeting is traced backward first, and has to fit the sky and the vapor.** This is checked
 on every call that makes a level: at build time for the eight greetings, and in the browser for your
@@ -121,8 +130,8 @@ The puff counts in the vapor that's needed, and is a pink ring in its letter's h
 
 It's proved that no level exists without a drawing that's inside the sky, is within the vapor and
 scores full marks, and that this drawing is made from the strokes and extra puffs that the hints
-come from. The tracing, the lettering, the pen and painting the hints are only tested. So is that a
-greeting which can be written in this way is accepted.
+come from. The tracing, the lettering, the pen and painting the hints are only tested. No proof says
+that a greeting which could be written is accepted, so that's only tested too.
 
 **Vapor is limited.** It's proved that a drawing never holds more puffs than its vapor, and that
 nothing with more than the level's vapor is scored, whether it comes from the pen, storage or a
@@ -133,10 +142,11 @@ the eraser's size, and that the easel gets the open sky's vapor are only tested.
 **Ghosts are the last five drawings.** It's proved that a flight puts its drawing first, keeps the
 four latest others in their order, and counts as one flight. Painting them is only tested.
 
-**The best result is never lost to a worse one.** It's proved that logging an attempt replaces the
-best just when there was none or the new one scores higher, that it leaves every other puzzle's
-logbook alone, and that the text which is saved reads back exactly. The browser's part is only
-tested, with a reload, two windows and a full storage.
+**The best result is never lost to a worse one.** It's proved that a flight replaces the journal's
+best only if it scores higher or there was none, and always does then. It's also proved that it
+leaves other puzzles' logbooks alone, and that the journal's text reads back exactly. Saving is only
+tested, with a reload, two windows and a full storage. So is that a worse drawing doesn't replace a
+spare.
 
 **Only a flight changes a best or its spare.** The compiler checks this for every control and task,
 including those that are added later:
@@ -147,15 +157,16 @@ including those that are added later:
   `puzzle_keys`, `best_of` and `keep`. So a new function that removes one can't be called.
 - package.stet lets only state/journal, state/spares, state/drafts and state/choices use storage.
 
-It can't tell one stored file from another, so it wouldn't see a task that's added to state/spares,
-or code in one of those four modules that opens the spares' files afresh by their name. For that,
-controls.tests uses each control, and checks that neither copy has changed.
+The compiler would miss two things: a task that's added to state/spares, and code in one of those
+four modules that opens the spares by their stored name. So controls.tests also uses each control,
+and checks that neither copy has changed.
 
 **Damage to what's saved costs only the damaged part.** In the journal, a damaged puff is dropped,
-and the rest of its drawing is kept and scored as it stands. It's proved that once the text has been
-split into logbooks and their parts, each logbook is read without regard to the others, and a best
-keeps every puff that can be read. The splitting, and mending the ghosts, are only tested. A spare,
-a choice or an unfinished drawing is a record of its own, which is read whole or not at all.
+and the rest of its drawing is kept and scored as it stands. It's proved that damage inside one
+logbook doesn't affect another, and that a best keeps every puff that can be read. Both proofs start
+from a text that has been split into logbooks and their parts. The splitting, and mending the ghosts,
+are only tested. A spare, a choice or an unfinished drawing is a record of its own, which is read
+whole or not at all.
 
 If the text can't be split up, since it isn't JSON or repeats a name, what couldn't be split starts
 afresh. At the next flight, the old text is copied to the key `written-in-wind.unread`, or to
@@ -163,11 +174,12 @@ afresh. At the next flight, the old text is copied to the key `written-in-wind.u
 
 **Each best has a spare copy,** in IndexedDB, which is written at every flight in its puzzle. So a
 best outlasts a killed browser, two windows that save at once, and text that can't be read, though
-ghosts may not. It's proved that the better of a logbook's best and its spare is the one that's
-picked, and likewise when a window that couldn't save catches up with another. Writing the spare and
-reading it back are only tested.
+ghosts may not. It's proved that if a logbook's best and its spare differ, the better one is used.
+The same is proved of the two bests when a window that couldn't save catches up with another. Writing
+the spare and reading it back are only tested.
 
-A best can still be lost in these three ways, which are accepted limits:
+A best can still be lost in these three ways, which are accepted limits. REVIEWS.md has two more,
+which are bugs.
 
 - Neither copy can be saved, and no later flight is saved before the page closes. The page says that
   it couldn't save.
@@ -175,11 +187,13 @@ A best can still be lost in these three ways, which are accepted limits:
   damaged.
 - Two windows land flights in the same puzzle within a few milliseconds.
 
-**A chosen flight loops until the best is beaten.** It's proved, of the function that picks the
-looping drawing, that it gives the best if nothing was chosen, and a flight that's just been chosen,
-whatever that scored. It's proved that logging a flight which beats the best makes that the one
-that's picked, and that logging any other leaves the choice. The button, the focus and keeping the
-choice are only tested. So are these two rules:
+**A chosen flight loops until the best is beaten.** Picking the drawing that loops is proved. It's the
+best if nothing was chosen, and otherwise the chosen flight, whatever that scored, until a flight
+beats the best and takes over.
+
+Those proofs assume that the choice is still saved. The page also deletes it at a new high score, and
+it's only tested that a tie or a worse flight doesn't delete it too. The button, the focus and saving
+the choice are only tested. So are these two rules:
 
 - **The link that's copied plays the drawing that's looping, puff for puff,** even if that changes
   while Watch and share is open.
@@ -191,10 +205,11 @@ can't be saved lasts until the page closes, and the page says that it couldn't s
 test/choosing.py holds back or refuses the read in a real Chromium.
 
 **Every own greeting with a best or a kept drawing is listed, once for each sky.** It's proved that
-the journal gives the key of every logbook that has a best, and that a list of keys gives just the
-own greetings that they name, each once. Gathering the keys from the journal, the spares and the
-drawings is only tested, as are the order, the scores, and dropping a row that damage has left with
-nothing to open. If the browser refuses to read what's kept, the list says that some may be missing.
+every puzzle with a best in the journal is found. It's also proved that, of the puzzles that are
+found, the list has just your own greetings, each once. Finding the spares and the drawings, and
+putting the three together, are only tested. So are the order, the scores, and dropping a row that
+damage has left with nothing to open. If the browser refuses to read what's kept, the list says that
+some may be missing.
 
 **A link plays the drawing that was sent, or none.** Its drawing comes last, and begins with a count
 of its puffs, as in `cloud=x3-7c5t6g7r5ma5`. Cut anywhere in that, it gets the "torn by the wind"
@@ -203,8 +218,9 @@ for a link reads back puff for puff, and that no shorter start of that text hold
 rest of the link, and the warning, are only tested. A link with a character changed may spell
 another drawing. The longest link that has been found has 1,700 puffs, and is under 7,000 bytes.
 
-Old links have no count, and it's proved that their drawings still read back. One of those that's
-cut between two puffs can't be told from a shorter drawing.
+Old links have no count, so one that's cut between two puffs can't be told from a shorter drawing.
+It's proved that a drawing reads back without its count too. But the proofs cover only this
+release's spelling. That links from earlier releases still play is only tested.
 
 **Opening the page never costs a kept drawing.** Nothing is saved over one that has yet to load.
 Whatever is drawn in the moment before it loads is added after it, as far as the vapor goes, and
