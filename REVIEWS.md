@@ -91,3 +91,86 @@ README.md allows each of these, but they could hurt a player.
   sky, and Use this one at eight screen sizes.
 
 Only Chromium was tried, and phones were emulated.
+
+## 2027-01-09, at 93e5823
+
+This second review looked where the first didn't. Three more bugs were seen, all in the released page
+in a real Chromium. Each needs some trouble that was brought on by hand, so the first two questions
+for the owner are likelier to meet a player. The code hasn't changed, so the six bugs above stand.
+
+The terms are those above, and the window is 1280 by 900 unless a case says otherwise.
+
+### Bugs, worst first
+
+**7. Once the browser has restarted its graphics, the sky is never wiped again.** A browser does
+that after a crash of its GPU process or a reset of the driver.
+
+- Input: fly A, and press Try again. Send the DevTools command `Browser.crashGpuProcess`, and wait a
+  few seconds, in which the canvases get `contextlost` and `contextrestored`. Draw a stroke from
+  (500, 110) to (600, 110), and press Undo. Then draw and fly anything.
+- Right answer: the sky as it was, with its arrows and A's ghost, and without the stroke that was
+  undone. SPEC.md says that the player sees the currents, and that ghosts stay visible. The small
+  loop does recover.
+- Seen: the backdrop, the arrows and the ghost are gone, and each frame is painted over the last. The
+  hint becomes a solid white H that looks like cloud, and the undone stroke stays, beside "Vapor 130
+  of 130". A flight smears the cloud and the balloon across the sky. Waiting and flying don't mend
+  it, but opening another sky does. It happens with an accelerated canvas and without one.
+
+**8. If the page misses the mouse's release, the pen goes on drawing with no button down.**
+
+- Input: press at (500, 100), and drag to (600, 100), which leaves "Vapor 120 of 130". With no
+  release, move to (800, 100) and back to (500, 100), with `buttons: 0`. These events were sent by
+  DevTools. They stand for a menu or another window taking the release, which wasn't tried.
+- Right answer: the stroke ends where the button was last down, with about 120 left, and is kept.
+  Moving a mouse with no button down shouldn't draw.
+- Seen: the page gets `lostpointercapture`, and draws on, down to "Vapor 71 of 130". Undo is still
+  disabled, and after a reload the whole stroke is gone, with its first ten puffs.
+
+**9. One damaged puff in the journal can end a choice, and raise the best.** This is slight.
+
+- Input: fly A with one more puff at (100, 60), for 9. Try again, fly B's stroke alone, for 9, and
+  press Use this one. In the `written-in-wind` text, change the first `"x":100,"y":60` to
+  `"x":100,"y":-60`, and reload.
+- Right answer: B's stroke still loops, and the link holds its 20 puffs. The choice and the spare are
+  both whole, and no flight has set a high score. README.md says that damage costs only the damaged
+  part.
+- Seen: it says "Your best: 10 of 41", which no flight scored, and the link holds A's 23 puffs.
+
+Bug 3 is wider than it was reported. On a phone at 844 by 390, a double tap on Try it yourself, or on
+Close in Watch and share, also draws a puff.
+
+### For the owner to decide
+
+- **Should there be a way back to the best, after choosing a worse flight?** Fly the whole HI. Try
+  again, fly three stray puffs, press Use this one, and reload. It still says "Your best: 41 of 41",
+  but the loop, the link and Improve all have the three puffs, and Undo is disabled. No control
+  reaches the best, and no score can beat it, so the player has to draw it again. The ticket allows
+  this, but one wrong click has the effect of losing the best.
+- **Should "Happy birthday, Anna" be refused in every sky?** Seven skies say "Too long for this sky,
+  even on three lines". Without its comma it's offered in five, and the longer "Happy birthday
+  Grandma" in four. Of 80 names with no accent, "Happy birthday NAME" fits somewhere for all, and
+  "Happy birthday, NAME!" for one. This follows README.md's rule for room, but the limit that was
+  accepted is about accents, and nothing tells the player that dropping the comma would do.
+- **Should a stroke that begins just outside the sky draw?** In Switchback, one of the hints for BYE
+  MUM begins at x = 999.8, on the sky's edge. Pressed at the nearest pixel of the screen, that whole
+  stroke draws nothing, and following the hints scores 81 of 85. A pixel further in, it scores 85.
+- **Should a phone show which sky is open?** At 390 wide, `?sky=night` leaves its tab out of sight
+  to the right, so no tab in view is marked, and the sky's name isn't shown.
+
+### What was tried, and held
+
+- Five earlier releases were built and played, from 7e77049 to fcff322. Their links and bests score
+  the same in this one, and the drawings that they kept come back. A flight in a window that still
+  ran one of them left this release's best, choice and ghosts alone.
+- About 9,000 greetings in all eight skies, through a native build of rules/, this time for their
+  refusals. No word that was called too wide could be played by itself, and none was torn apart. Four
+  greetings that need all of their vapor got full marks from their hints, by mouse and by finger.
+- Twelve greetings such as `.`, `..`, `&` and `Å`: flown, chosen, shared, reloaded and listed. Pasting
+  100,000 characters, emoji or markup into Write your own.
+- A killed storage process, a frozen window, site data cleared in play, IndexedDB full and then freed,
+  leaving straight after a stroke, plain HTTP, a lost network, and scripts missing from the server.
+- Shortcuts after the focused button has gone, keys held down, a dialog opened or a phone turned in
+  mid-stroke, and the dialogs at three phone and tablet sizes. Memory leveled off over 32 rounds of
+  opening dialogs and changing skies.
+
+Only Chromium was tried, without a screen, and phones were emulated.
