@@ -304,3 +304,46 @@ test "a second HAPPY BIRTHDAY with full marks is chosen from a phone's keyboard"
   tab.visit("/?sky=noon")
   expect copied_link(tab) == hello
 }
+
+const use_best = "Use my best"
+
+test "Use my best ends a choice after a reload, and leaves the ghosts and the easel alone" {
+  set_time_limit(3m)
+  tab = open_game()
+  fly_afresh(tab, draw_hi)
+  expect not tab.is_visible(use_best)
+  fly_afresh(tab, draw_strays)
+  tab.click(use)
+  tab.reload()
+
+  tab.click(use_best)
+  expect not tab.is_visible(use_best) and tab.count(css(".chosen")) == 0
+  expect ghosts(tab) == ["-3", "41"] and vapor(tab) == "Vapor 127 of 130"
+  expect tab.is_disabled("Undo") and shared(tab).size == 90
+  tab.reload()
+  expect shared(tab).size == 90
+  tab.click("Improve")
+  expect vapor(tab) == "Vapor 40 of 130"
+}
+
+test "Use my best works from a phone's keyboard, and leaves another puzzle's choice" {
+  set_time_limit(3m)
+  tab = open_game("/?sky=noon")
+  tab.resize(390, 800)
+  for x in [100, 110] { fly_afresh(tab, it => draw(it, [(x, 20)])) }
+  tab.click(use)
+  tab.visit("/?sky=dawn")
+  fly_afresh(tab, draw_a)
+  fly_afresh(tab, draw_b)
+  tab.click(use)
+
+  tab.press("shift+tab")
+  expect tab.is_focused(use_best) and not tab.overflows_horizontally(css("html"))
+  tab.press("enter")
+  expect tab.is_focused("Watch and share") and tab.count(css("dialog")) == 0
+  expect shared(tab).size == 23
+  tab.click(use)
+  expect shared(tab).size == 21 and tab.is_visible(use_best)
+  tab.visit("/?sky=noon")
+  expect shared(tab) == [Spot { x: 110, y: 20 }]
+}
