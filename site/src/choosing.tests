@@ -347,3 +347,25 @@ test "Use my best works from a phone's keyboard, and leaves another puzzle's cho
   tab.visit("/?sky=noon")
   expect shared(tab) == [Spot { x: 110, y: 20 }]
 }
+
+// Whatever is saved, the best is at most one press away from the link and from the easel.
+test "the best can be sent and improved, whichever copy has it and whatever was chosen" {
+  set_time_limit(4m)
+  (best, tie, stray) = (`[{"x":222,"y":220}]`, `[{"x":222,"y":221}]`, `[{"x":4,"y":9}]`)
+  (chosen, is_in_journal) = (each(best, tie, stray, "[]"), each(true, false))
+  tab = open_game()
+  if is_in_journal {
+    tab.store(:local, slot, `{"logbooks":{"dawn:HI":{"best":` + best + `}}}`)
+  } else {
+    tab.store_file("{slot}.bests/dawn:HI", (`{"best":` + best + `}`).bytes)
+  }
+
+  tab.store_file(record, (`{"puffs":` + chosen + `,"high_score":2}`).bytes)
+  tab.reload()
+  expect tab.is_visible(use_best) == (json.encode(shared(tab)) != best)
+  if tab.is_visible(use_best) { tab.click(use_best) }
+  expect json.encode(shared(tab)) == best
+  tab.reload()
+  tab.click("Improve")
+  expect tab.stored_file("{slot}.drafts/dawn:HI")?.text() == `{"puffs":` + best + `}`
+}
