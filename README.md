@@ -18,8 +18,8 @@ touch the drawing up or try again.
 
 - Your last five drawings stay in the sky as ghosts, marked with the puffs that hit and strayed.
 - Your best loops beside the sky, until you press **Use this one** beside another flight's score.
-  **Watch and share** gives a link that plays the looping drawing for a friend, and **Improve** puts
-  it on the easel.
+  **Use my best** goes back to it. **Watch and share** gives a link that plays the looping drawing
+  for a friend, and **Improve** puts it on the easel.
 - **Write your own** traces a name or a short greeting through each wind, and shows where it fits.
 - **Your greetings** lists the ones that you've flown or begun, and takes you back to them.
 
@@ -35,11 +35,11 @@ The brief left these open:
 - Leaving in mid-flight calls the flight off, with no score, ghost or best. The drawing stays on the
   easel.
 - Any flight that has landed can be chosen, whatever it scored, unless its drawing already loops.
-  The choice belongs to that greeting in that sky, and lasts until you choose another or a flight
-  there beats your best. Choosing adds no ghost, earns no hint and leaves the easel alone. It moves
-  the focus to Watch and share.
+  The choice belongs to that greeting in that sky, and lasts until you choose another, press Use my
+  best, or beat your best there. Neither button adds a ghost, earns a hint or touches the easel.
+  Both move the focus to Watch and share.
 - "Your best", the skies' stars and Your greetings go by your highest score, whatever loops. While
-  another drawing loops, a line under it says what that one scored.
+  another drawing loops, a line under it says what that one scored, and offers Use my best.
 - Each puzzle's best, choice, ghosts and unfinished drawing are kept in this browser. If two windows
   draw or choose in one puzzle, the later change is kept. Undo goes back to when the page was
   opened, and there's no Redo.
@@ -191,10 +191,11 @@ which are bugs.
 best if nothing was chosen, and otherwise the chosen flight, whatever that scored, until a flight
 beats the best and takes over.
 
-Those proofs assume that the choice is still saved. The page also deletes it at a new high score, and
-it's only tested that a tie or a worse flight doesn't delete it too. The button, the focus and saving
-the choice are only tested. So are these two rules:
+Those proofs assume that the choice is still saved. The page deletes it at Use my best and at a new
+high score, and it's only tested that a tie or a worse flight doesn't delete it too. The buttons, the
+focus and saving the choice are only tested. So are these rules:
 
+- **The best can always be played, sent and improved,** after one press of Use my best at most.
 - **The link that's copied plays the drawing that's looping, puff for puff,** even if that changes
   while Watch and share is open.
 - **Choosing in one puzzle changes nothing in another.** Each choice is a record of its own, in

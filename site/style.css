@@ -106,10 +106,13 @@ aside h3 { font: 1.15rem var(--font-heading) }
 .verdict { align-content: center; text-align: center }
 .verdict .stars { font-size: 2rem; line-height: 1 }
 .verdict .remark { color: white; font: italic 1.2rem var(--font-heading) }
-.verdict .in-use { line-height: 2rem }
 .sum strong { color: white; font-size: 1.35em }
 .covered { color: var(--gold) }
 .strays { color: var(--stray) }
+
+/* This stands where a button was, and is as tall. */
+.in-use { line-height: 2rem }
+@media (pointer: coarse) { .in-use { line-height: 2.75rem } }
 
 aside .ghosts { grid-template-columns: auto 1fr; align-items: center }
 .ghosts ol { display: flex; flex-wrap: wrap; justify-content: end; gap: 0.25rem }
@@ -124,6 +127,8 @@ aside .ghosts { grid-template-columns: auto 1fr; align-items: center }
 
 .best h3 { display: flex; justify-content: space-between }
 .best > canvas { border-radius: 8px }
+.choice { display: flex; align-items: center; justify-content: space-between; gap: 0.4rem }
+.choice > button { flex: none }
 .actions { display: flex; gap: 0.4rem }
 .actions > button { flex: auto; padding-inline: 0.4rem }
 
@@ -217,7 +222,8 @@ dialog.help strong { color: var(--gold); font-weight: 600 }
   .go, .touch-up { flex: 1 0 auto }
   button.go { min-width: 0 }
   aside { grid-template-columns: minmax(0, 1fr) }
-  .actions, .legend, .goals { flex-wrap: wrap }
+  .choice, .actions, .legend, .goals { flex-wrap: wrap }
+  .choice > button { flex: auto }
   dialog.show { width: min(96vw, (100dvh - 6.5rem) * 5 / 3) }
   dialog.show h2 { display: none }
   dialog.show input { flex: 1 1 4rem }

@@ -9,6 +9,7 @@ import ./player { shared_address, slot, sum, vapor }
 with test_tabs
 
 const use = "Use this one"
+const use_best = "Use my best"
 
 // In First Light, A has 23 puffs and B has 21. Each scores 10.
 fn draw_a(tab: BrowserTab) { draw_stem(tab) }
@@ -181,11 +182,11 @@ test "a worse flight can loop, and choosing it changes no score, ghost, hint or 
   expect tab.is_visible(use) and shared(tab).size == 3
 }
 
-test "two flights and a choice earn two hints" {
+test "two flights earn two hints, whatever is chosen" {
   set_time_limit(2m)
   tab = open_game("/?sky=noon")
   for x in [100, 110] { fly_afresh(tab, it => draw(it, [(x, 20)])) }
-  for label in [use, "Touch up"] { tab.click(label) }
+  for label in [use, use_best, "Touch up"] { tab.click(label) }
   for _ in 0..2 { tab.click("Show where a letter starts") }
   expect tab.is_disabled("Your next flight earns a hint")
 }
@@ -305,8 +306,6 @@ test "a second HAPPY BIRTHDAY with full marks is chosen from a phone's keyboard"
   expect copied_link(tab) == hello
 }
 
-const use_best = "Use my best"
-
 test "Use my best ends a choice after a reload, and leaves the ghosts and the easel alone" {
   set_time_limit(3m)
   tab = open_game()
@@ -368,4 +367,23 @@ test "the best can be sent and improved, whichever copy has it and whatever was 
   tab.reload()
   tab.click("Improve")
   expect tab.stored_file("{slot}.drafts/dawn:HI")?.text() == `{"puffs":` + best + `}`
+}
+
+test "Use my best takes a finger, and Improve stays where it was" {
+  set_time_limit(2m)
+  tab = open_game(has_touch: true)
+  tab.resize(390, 800)
+  fly_afresh(tab, draw_a)
+  fly_afresh(tab, draw_b)
+  tab.tap(use)
+  before = tab.bounding_box("Improve").y - tab.bounding_box(css(".best canvas")).y
+  tab.tap(use_best)
+  expect tab.bounding_box("Improve").y - tab.bounding_box(css(".best canvas")).y == before
+  expect tab.is_focused("Watch and share") and shared(tab).size == 23
+}
+
+test "How to play explains both buttons" {
+  tab = open_game()
+  tab.click("How to play")
+  expect tab.texts(css("dialog p strong")) == [use, use_best]
 }

@@ -49,14 +49,14 @@ test "no control of a flight that has landed changes the best or its spare" {
   expect best_without_the_journal(tab) == ["Your best: 41 of 41"]
 }
 
-test "choosing a worse flight doesn't change the best or its spare" {
+test "choosing a worse flight, or ending the choice, doesn't change the best or its spare" {
   tab = open_game()
   draw_stem(tab)
   blow(tab)
   tab.click("Try again")
   draw_strays(tab)
   blow(tab)
-  expect_no_change(tab, () => tab.click("Use this one"))
+  for label in ["Use this one", "Use my best"] { expect_no_change(tab, () => tab.click(label)) }
   expect best_without_the_journal(tab) == ["Your best: 10 of 41"]
 }
 

@@ -86,7 +86,7 @@ task blow {
 fn land() {
   :flying(launch) = @phase else return
   is_high_score = @best.map(best => launch.attempt.points() > best.points()) else true
-  if is_high_score { choices.forget(@puzzle.key()) }
+  if is_high_score { end_choice() }
   journal.record(@puzzle, launch.attempt.puffs)
   @touching_up[@puzzle.key()] = launch.attempt
   @phase = :landed(launch)
@@ -97,6 +97,8 @@ pub fn choose_landed_flight() {
     choices.keep(@puzzle.key(), Choice(launch.attempt, best))
   }
 }
+
+pub fn end_choice() { choices.forget(@puzzle.key()) }
 
 pub fn rewind_to(moment: Int) {
   if @has_landed { @tick = F64(moment.clamp(0, @arrival)) }

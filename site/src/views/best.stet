@@ -35,9 +35,7 @@ view Result(best: Attempt, looping: Attempt) {
     <Stars count={best.stars}/>
   </h3>
   <SkyLoop puzzle={game.puzzle} attempt={looping}/>
-  if looping.puffs != best.puffs {
-    <p class="chosen">"Your choice: {looping.points()} of {game.puzzle.level.dots.size}"</p>
-  }
+  <UseMyBest best={best} looping={looping} key={game.puzzle.key()}/>
   <div class="actions">
     <button id="watch" on.click={@is_watching = true}>
       <Icon name={icons.expand}/>"Watch and share"
@@ -48,5 +46,26 @@ view Result(best: Attempt, looping: Attempt) {
   </div>
   if @is_watching {
     <OwnShow attempt={looping} key={looping.puffs} on.close={@is_watching = false}/>
+  }
+}
+
+view UseMyBest(best: Attempt, looping: Attempt) {
+  var was_pressed = false
+
+  // The button is about to go, so it hands the focus on, as Use this one does.
+  fn end_choice() {
+    game.end_choice()
+    @was_pressed = true
+    Window.focus("watch")
+  }
+
+  if looping.puffs != best.puffs {
+    <div class="choice">
+      <p class="chosen">"Your choice: {looping.points()} of {game.puzzle.level.dots.size}"</p>
+      <button on.click={end_choice()}>"Use my best"</button>
+    </div>
+  } else if @was_pressed {
+    // This holds the button's place, so that Improve doesn't slide under the pointer.
+    <p class="in-use">"Your best loops now."</p>
   }
 }

@@ -35,6 +35,11 @@ pub view Help() {
           "Every greeting can be written in full."
         </li>
       </ol>
+      <p>
+        "Your best flight loops beside the sky. It’s the one that you share, and that Improve brings "
+        "back. " <strong>"Use this one"</strong> ", beside another flight’s score, loops that one "
+        "instead, and " <strong>"Use my best"</strong> " goes back to your best."
+      </p>
       <h3>"Keys"</h3>
       <p>
         "With the sky in focus, the arrow keys move the pen, which is a blue ring. Hold Shift to draw."
