@@ -16,20 +16,15 @@ class QuietHandler(http.server.SimpleHTTPRequestHandler):
         pass
 
 
-class Tab:
+class Pipe:
     """Speaks the DevTools protocol, in which each message is JSON followed by a zero byte."""
 
-    def __init__(self, browser, origin):
-        self.browser, self.origin = browser, origin
-        self.unread, self.calls, self.session = b"", 0, {}
-        target = self.call("Target.createTarget", url="about:blank")
-        self.session = self.call("Target.attachToTarget", flatten=True, **target)
-        self.call("Page.enable")
+    def __init__(self, browser):
+        self.browser, self.unread, self.calls = browser, b"", 0
 
-    def send(self, method, **params):
+    def send(self, message):
         self.calls += 1
-        message = {"id": self.calls, "method": method, "params": params, **self.session}
-        self.browser.stdin.write(json.dumps(message).encode() + b"\0")
+        self.browser.stdin.write(json.dumps({"id": self.calls, **message}).encode() + b"\0")
         self.browser.stdin.flush()
         return self.calls
 
@@ -41,9 +36,24 @@ class Tab:
         message, self.unread = self.unread.split(b"\0", 1)
         return json.loads(message)
 
+
+class Tab:
+    def __init__(self, pipe, origin):
+        self.pipe, self.origin, self.session = pipe, origin, {}
+        target = self.call("Target.createTarget", url="about:blank")
+        self.session = self.call("Target.attachToTarget", flatten=True, **target)
+        self.call("Page.enable")
+
+    def another(self):
+        """Opens a tab in front of this one, which then gets no frames."""
+        return Tab(self.pipe, self.origin)
+
+    def send(self, method, **params):
+        return self.pipe.send({"method": method, "params": params, **self.session})
+
     def call(self, method, **params):
         number = self.send(method, **params)
-        while (message := self.receive()).get("id") != number:
+        while (message := self.pipe.receive()).get("id") != number:
             pass
         assert "error" not in message, message
         return message["result"]
@@ -55,7 +65,7 @@ class Tab:
 
     def visit(self, address):
         self.send("Page.navigate", url=self.origin + address)
-        while (event := self.receive().get("method")) != "Page.loadEventFired":
+        while (event := self.pipe.receive().get("method")) != "Page.loadEventFired":
             if event == "Page.javascriptDialogOpening":
                 self.send("Page.handleJavaScriptDialog", accept=True)
 
@@ -80,7 +90,7 @@ def open_tab():
         command += ["--window-size=1280,900", f"--user-data-dir={profile}"]
         browser = subprocess.Popen(command, stdin=subprocess.PIPE, stdout=subprocess.PIPE)
         try:
-            yield Tab(browser, f"http://127.0.0.1:{server.server_port}")
+            yield Tab(Pipe(browser), f"http://127.0.0.1:{server.server_port}")
         finally:
             browser.terminate()
             browser.wait()

@@ -41,17 +41,55 @@ SETTLE = """(async () => {
   for (let quiet = 0; quiet < 3; quiet = busy ? 0 : quiet + 1) await new Promise(requestAnimationFrame);
 })()"""
 
+# This makes the frames' clock run fast, so that a flight takes a dozen frames.
+HURRY = """{
+  const request = window.requestAnimationFrame;
+  window.requestAnimationFrame = then => request(time => then(time * 20));
+}"""
+
+FILL_LOCAL_STORAGE = """
+for (let size = 1 << 22, keys = 0; size > 0; ) {
+  try { localStorage[`filler ${keys++}`] = "x".repeat(size); } catch { size >>= 1; }
+}
+try { for (;;) localStorage[Object.keys(localStorage).find(key => key.startsWith("filler"))] += "x"; } catch {}
+"""
+
 # In First Light, this leaves 23 puffs, which score 10.
 STEM = [(236, 189), (208, 251), (182, 325), (174, 394)]
 THREE_PUFFS = [(100, 60), (122, 60)]
+
+# These strokes leave 21 puffs, which also score 10.
+OTHER_STEM = [[(336, 187), (305, 242), (277, 304), (265, 361)], [(174, 394)]]
+
+# These leave 90, which score 41.
+WHOLE_HI = [
+    STEM,
+    OTHER_STEM[0],
+    [(193, 287), (289, 272)],
+    [(400, 185), (474, 185)],
+    [(437, 185), (412, 234), (385, 285), (370, 331)],
+    [(330, 341), (414, 325)],
+]
 
 SHIFT = 8
 
 
 class Player:
-    def __init__(self, tab):
-        self.tab = tab
-        tab.call("Page.addScriptToEvaluateOnNewDocument", source=TROUBLE)
+    def __init__(self, tab, is_hurried):
+        self.tab, self.is_hurried = tab, is_hurried
+        tab.call("Page.addScriptToEvaluateOnNewDocument", source=TROUBLE + HURRY * is_hurried)
+
+    def another_window(self, trouble=""):
+        other = Player(self.tab.another(), self.is_hurried)
+        other.open(trouble)
+        return other
+
+    def come_back(self):
+        self.tab.call("Page.bringToFront")
+        self.settle()
+
+    def fill_local_storage(self):
+        self.tab.run(FILL_LOCAL_STORAGE)
 
     def open(self, trouble=""):
         self.tab.visit(f"/?sky=dawn#{trouble}")
@@ -98,8 +136,27 @@ class Player:
         expect_soon(lambda: self.text(".verdict .sum") != "", True)
         return self.text(".verdict .sum")
 
+    def draw_afresh(self, strokes):
+        if self.text(".verdict"):
+            self.click("Try again")
+        self.click("Clear")
+        for stroke in strokes:
+            self.draw(stroke)
+
+    def fly(self, strokes):
+        self.draw_afresh(strokes)
+        self.click("Let the wind blow")
+        self.await_verdict()
+        self.settle()
+
+    def expect_best(self, points, puffs):
+        expect_soon(lambda: self.text(".best .points"), f"Your best: {points} of 41")
+        self.click("Watch and share")
+        assert f"&cloud=x{puffs}-" in self.tab.run("document.querySelector('dialog input').value")
+        self.click("Close")
+
 
 @contextlib.contextmanager
-def new_player():
+def new_player(is_hurried=False):
     with chromium.open_tab() as tab:
-        yield Player(tab)
+        yield Player(tab, is_hurried)

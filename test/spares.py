@@ -1,0 +1,37 @@
+#!/usr/bin/env python3
+"""A best that has been saved is never lost, whatever trouble the browser has with storage.
+
+A page test can't fill localStorage alone, or have IndexedDB hold back a read, so this drives Chromium.
+"""
+import sys
+import time
+
+sys.dont_write_bytecode = True
+sys.path.insert(0, sys.path[0] + "/support")
+from player import STEM, THREE_PUFFS, WHOLE_HI, new_player
+
+
+def a_worse_flight_in_a_second_window_leaves_the_best_when_storage_is_full(first):
+    first.open()
+    first.fly([STEM])
+    first.fill_local_storage()
+    second = first.another_window()
+    first.come_back()
+    first.fly(WHOLE_HI)
+    first.open()
+    first.expect_best(41, 90)
+    first.tab.call("Page.close")
+    time.sleep(2)
+    second.come_back()
+    second.fly([THREE_PUFFS])
+    second.open()
+    second.expect_best(41, 90)
+
+
+def run(test, *arguments):
+    print(test.__name__, *arguments, flush=True)
+    with new_player(is_hurried=True) as player:
+        test(player, *arguments)
+
+
+run(a_worse_flight_in_a_second_window_leaves_the_best_when_storage_is_full)
