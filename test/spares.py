@@ -8,7 +8,7 @@ import time
 
 sys.dont_write_bytecode = True
 sys.path.insert(0, sys.path[0] + "/support")
-from player import STEM, THREE_PUFFS, WHOLE_HI, new_player
+from player import OTHER_STEM, STEM, THREE_PUFFS, WHOLE_HI, new_player
 
 
 def a_worse_flight_in_a_second_window_leaves_the_best_when_storage_is_full(first):
@@ -28,6 +28,24 @@ def a_worse_flight_in_a_second_window_leaves_the_best_when_storage_is_full(first
     second.expect_best(41, 90)
 
 
+# A first flight, a worse one, a tie, a better one and a worse, with the best's points and puffs after each.
+FLIGHTS = [([STEM], 10, 23), ([THREE_PUFFS], 10, 23), (OTHER_STEM, 10, 23), (WHOLE_HI, 41, 90), ([STEM], 41, 90)]
+
+
+def the_spares_hold_the_best_flight_of_windows_that_know_nothing_of_each_other(player, trouble):
+    player.open()
+    windows = [player.another_window(trouble) for _ in FLIGHTS]
+    for window, (strokes, points, puffs) in zip(windows, FLIGHTS):
+        window.come_back()
+        window.fly(strokes)
+        window.mend()
+        window.tab.call("Page.close")
+        player.come_back()
+        player.tab.run("localStorage.clear()")
+        player.open()
+        player.expect_best(points, puffs)
+
+
 def run(test, *arguments):
     print(test.__name__, *arguments, flush=True)
     with new_player(is_hurried=True) as player:
@@ -35,3 +53,4 @@ def run(test, *arguments):
 
 
 run(a_worse_flight_in_a_second_window_leaves_the_best_when_storage_is_full)
+run(the_spares_hold_the_best_flight_of_windows_that_know_nothing_of_each_other, "deaf")

@@ -11,6 +11,8 @@ let trouble = location.hash.slice(1), held = [];
 window.mend = () => { trouble = ""; held.splice(0).forEach(release => release()); };
 window.busy = 0;
 
+addEventListener("storage", event => trouble == "deaf" && event.stopImmediatePropagation());
+
 const open = IDBFactory.prototype.open, transaction = IDBDatabase.prototype.transaction;
 const refuse = () => { throw new DOMException("refused by the test", "UnknownError"); };
 const count = (work, ends) => {
