@@ -154,7 +154,7 @@ including those that are added later:
 - Claims in app.stet say that the journal's text is written, and `spares.keep` is called, only while
   logging a flight, and that a flight is logged only as it lands.
 - The spares are private to state/spares, and package.stet lets other modules call only its
-  `puzzle_keys`, `best_of` and `keep`. So a new function that removes one can't be called.
+  `puzzle_keys`, `bests_of` and `keep`. So a new function that removes one can't be called.
 - package.stet lets only state/journal, state/spares, state/drafts and state/choices use storage.
 
 The compiler would miss two things: a task that's added to state/spares, and code in one of those
@@ -174,9 +174,17 @@ afresh. At the next flight, the old text is copied to the key `written-in-wind.u
 
 **Each best has a spare copy,** in IndexedDB, which is written at every flight in its puzzle. So a
 best outlasts a killed browser, two windows that save at once, and text that can't be read, though
-ghosts may not. It's proved that if a logbook's best and its spare differ, the better one is used.
-The same is proved of the two bests when a window that couldn't save catches up with another. Writing
-the spare and reading it back are only tested.
+ghosts may not. A spare's key spells out its drawing, so a window that hasn't read another's spare
+can't write over it, and a puzzle may have several until its next flight. It's proved that:
+
+- Two drawings in a puzzle never share a key.
+- The spares that are picked for removal score no more than the best that's saved in their place.
+- No spare of a puzzle, nor its logbook's best, is better than the one that's used. The same goes
+  for the two bests when a window that couldn't save catches up with another.
+
+Writing and removing the spares, reading them back, and that the older wins a tie are only tested.
+test/spares.py does that in a real Chromium, with windows that know nothing of each other. A spare
+from an earlier release is read, and never changed.
 
 A best can still be lost in these three ways, which are accepted limits. REVIEWS.md has two more,
 which are bugs.

@@ -1,5 +1,7 @@
 // Only a flight changes a best or its spare.
 import test_tabs { BrowserTab, css, wait }
+import ./rules/journal
+import ./rules/spare
 import ./player { blow, canvas, draw_hi, draw_stem, draw_strays, open_game, open_sky, slot }
 
 with test_tabs
@@ -20,8 +22,10 @@ test "a best still has its spare after Improve" {
 
 // The journal's text, and the spare of First Light's best.
 fn copies(tab: BrowserTab) -> (Text, Text) {
-  spare = tab.stored_file("{slot}.bests/dawn:HI") else panic("the spare has gone")
-  (tab.stored(:local, slot) else panic("the journal has gone"), spare.text())
+  text = tab.stored(:local, slot) else panic("the journal has gone")
+  best = journal.read(text)?.logbook_at("dawn:HI").best else []
+  file = tab.stored_file("{slot}.bests/{spare.key_of("dawn:HI", best)}")
+  (text, file?.text() else panic("the spare has gone"))
 }
 
 fn expect_no_change(tab: BrowserTab, steps: fn()) {

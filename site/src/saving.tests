@@ -1,6 +1,8 @@
 import test_tabs { BrowserTab, css }
 import ./rules/attempt { fly }
 import ./rules/journal
+import ./rules/sky { Spot }
+import ./rules/spare
 import ./rules/weather { Weather }
 import ./player { blow, draw, draw_stem, draw_strays, open_game, open_sky, open_with, slot }
 
@@ -159,4 +161,22 @@ test "whatever becomes of the saved journal, a best is still there, and a worse 
     tab.reload()
     expect best(tab) == ["Your best: 10 of 41"]
   }
+}
+
+test "a beaten spare is removed, and an earlier release's is read and left as it is" {
+  set_time_limit(2m)
+  (earlier, text) = ("{slot}.bests/dawn:HI", `{"best":[{"x":222,"y":220}]}`)
+  copied = "{slot}.bests/{spare.key_of("dawn:HI", [Spot { x: 222, y: 220 }])}"
+  tab = open_game()
+  tab.store_file(earlier, text.bytes)
+  tab.reload()
+  fly_for(tab, -1)
+  expect best(tab) == ["Your best: 2 of 41"] and tab.stored_file(copied) is not none
+
+  draw_stem(tab)
+  blow(tab)
+  expect tab.stored_file(copied) is none and tab.stored_file(earlier)?.text() == text
+  tab.store(:local, slot, none)
+  tab.reload()
+  expect best(tab) == ["Your best: 10 of 41"]
 }

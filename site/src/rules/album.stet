@@ -45,7 +45,7 @@ fn named_by(key: Str) -> Entry? {
 }
 
 // All that's saved under an entry's key.
-pub data Saved { entry: Entry, logbook: Logbook, spare: List<Spot>, has_drawing: Bool }
+pub data Saved { entry: Entry, logbook: Logbook, spares: List<List<Spot>>, has_drawing: Bool }
 
 // An entry is `void` if damage has left it no puzzle, or neither a best nor a drawing.
 pub type Standing = best(points: Int, dots: Size, stars: Size) | not_flown | void
@@ -53,7 +53,7 @@ pub type Standing = best(points: Int, dots: Size, stars: Size) | not_flown | voi
 // This traces the greeting and flies its best, so it takes a while.
 pub fn Saved.standing(self) -> Standing {
   level = Puzzle(@entry.weather, @entry.greeting).level catch _ { return :void }
-  if fly(level, @logbook.restored(level, @spare).best) is some(best) {
+  if fly(level, @logbook.with_spares(level, @spares).best) is some(best) {
     return :best(best.points(), level.dots.size, best.stars)
   }
 

@@ -24,7 +24,12 @@ test "a key that names no sky is passed over" {
 fn standing_of(greeting: Str, best: [Spot], spare: [Spot], has_drawing: Bool) -> Standing {
   var logbook = Logbook()
   logbook.record(Weather.dawn.puzzle().level, best)
-  Saved { entry: Entry { weather: :dawn, greeting }, logbook, spare, has_drawing }.standing()
+  Saved {
+    entry: Entry { weather: :dawn, greeting },
+    logbook,
+    spares: [spare],
+    has_drawing,
+  }.standing()
 }
 
 test "a standing goes by the better of a best and its spare" {

@@ -80,7 +80,26 @@ pub fn Logbook.restored(self, level: Level, kept: [Spot]) -> Logbook {
 
   rival = fly(level, kept) else return self
   if fly(level, @best) is some(own) and own.points() > rival.points() { return self }
-  Logbook { ..self, best: kept }
+  Logbook { ..copy self, best: kept }
+}
+
+// This logbook with the best of its own and these spares. The oldest is first, and wins a tie.
+pub fn Logbook.with_spares(self, level: Level, spares: [List<Spot>]) -> Logbook {
+  claim result.recent == @recent and result.flights == @flights
+  claim result.best == @best or spares.has(result.best)
+  claim every kept in spares {
+    if can_fly(level, kept) { is_as_good(level, result.best, kept) }
+  }
+
+  claim if can_fly(level, @best) { is_as_good(level, result.best, @best) }
+
+  var logbook = self
+  for kept in reverse spares { logbook = logbook.restored(level, kept) }
+  logbook
+}
+
+spec fn is_as_good(level: Level, puffs: [Spot], other: [Spot]) -> Bool {
+  can_fly(level, puffs) and points(level, puffs) >= points(level, other)
 }
 
 // A saved logbook whose parts haven't been looked into.

@@ -32,3 +32,10 @@ test "a best that was kept elsewhere is restored unless it's beaten, and a tie d
   expect Logbook { best: two }.restored(letter_l(), one).best == two
   expect Logbook { best: one }.restored(letter_l(), []).best == one
 }
+
+test "of several spares the best is used, and of two that tie, the older" {
+  (one, another, two) = (spots([(251, 300)]), spots([(251, 205)]), spots([(251, 310)]))
+  expect Logbook { best: one }.with_spares(letter_l(), []).best == one
+  expect Logbook { best: another }.with_spares(letter_l(), [[], one, another]).best == one
+  expect Logbook().with_spares(letter_l(), [one, two, another]).best == two
+}

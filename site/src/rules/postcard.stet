@@ -24,7 +24,7 @@ spec fn spells(text: [u8], puffs: [Spot]) -> Bool {
 
 // The count of puffs comes first, so that a link which is cut short can't pass for a shorter
 // drawing. Nor can it pass for an old link, which has no count, since "x" isn't a digit.
-fn encode(puffs: [Spot]) -> Text { "x{puffs.size}-{spell(puffs)}" }
+pub fn encode(puffs: [Spot]) -> Text { "x{puffs.size}-{spell(puffs)}" }
 
 pub fn decode(text: Str) -> List<Spot>? {
   counted = text.strip_prefix("x") else return read_spelling(text)

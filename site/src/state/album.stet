@@ -9,7 +9,7 @@ pub fn saved() -> List<Saved> {
   album.entries(keys).map(entry => Saved {
     entry,
     logbook: journal.logbook_at(entry.key()),
-    spare: spares.best_of(entry.key()),
+    spares: spares.bests_of(entry.key()),
     has_drawing: not drafts.puffs_of(entry.key()).is_empty(),
   })
 }

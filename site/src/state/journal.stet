@@ -14,7 +14,7 @@ live saved = storage.slot(slot, Journal(), from_text: journal.read)
 var unsaved = Map<Text, Puzzle>()
 
 pub fn logbook_of(puzzle: Puzzle) -> Logbook {
-  @saved.value.logbook_of(puzzle).restored(puzzle.level, spares.best_of(puzzle.key()))
+  @saved.value.logbook_of(puzzle).with_spares(puzzle.level, spares.bests_of(puzzle.key()))
 }
 
 pub fn keys_with_a_best() -> List<Text> { @saved.value.keys_with_a_best() }
@@ -26,7 +26,7 @@ pub fn record(puzzle: Puzzle, puffs: [Spot]) {
   if @saved.has_failed { catch_up() }
   @saved.change(it => it.record(puzzle, puffs))
   if @saved.has_failed { @unsaved[puzzle.key()] = puzzle } else { @unsaved.clear() }
-  spares.keep(puzzle.key(), logbook_of(puzzle).best)
+  spares.keep(puzzle, logbook_of(puzzle).best)
 }
 
 // A slot that has failed takes in no other window's save, and once there is one, `change` fails for

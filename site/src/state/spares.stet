@@ -1,23 +1,40 @@
 // Each best has a copy in a record of its own, which outlasts a crash or damage to the journal's
-// text. Other modules may call only these three functions, and only a flight may call `keep`. No
+// text. Other modules may use only what package.stet lists, and only a flight may call `keep`. No
 // claim would see a task that was written here, so don't add one.
 import json { Json }
 import storage
+import ../rules/attempt { fly }
 import ../rules/sky { Spot }
+import ../rules/spare
+import ../rules/weather { Puzzle }
 
-data Spare { best: List<Spot> }
+// `since` is when it was kept, in milliseconds, which settles a tie.
+data Spare { best: List<Spot>, since: Int = 0 }
 Spare is Json
 
 // Nothing is lost if only the copy can't be saved, so the player isn't told of that.
 live spares = storage.records<Spare>("written-in-wind.bests", shows_notice: false)
 
-pub fn puzzle_keys() -> List<Text> { @spares.all.keys() }
+// A puzzle's key comes once for each of its spares.
+pub fn puzzle_keys() -> List<Text> {
+  @spares.all.keys().map(key => Text(spare.puzzle_key_in(key)))
+}
 
-pub fn best_of(puzzle_key: Str) -> List<Spot> { @spares.all.get(puzzle_key)?.best else [] }
+// The oldest comes first.
+pub fn bests_of(puzzle_key: Str) -> List<List<Spot>> {
+  keys = @spares.all.keys().filter(key => spare.puzzle_key_in(key) == puzzle_key)
+  keys.sorted_by(key => @spares.all[key].since).map(key => @spares.all[key].best)
+}
 
-pub fn keep(puzzle_key: Str, best: [Spot]) {
-  // A copy that hasn't been read might be the better one.
-  if not @spares.is_loading and not @spares.is_unavailable {
-    @spares.set(puzzle_key, Spare { best })
+pub fn keep(puzzle: Puzzle, best: [Spot]) {
+  if @spares.is_loading or @spares.is_unavailable { return }
+
+  flown = fly(puzzle.level, best) else return
+  key = spare.key_of(puzzle.key(), best)
+
+  // These changes are stored all or none.
+  @spares.set(key, Spare { best, since: @spares.all.get(key)?.since else Clock.now().ms() })
+  for puffs in spare.needless(puzzle.level, flown, bests_of(puzzle.key())) {
+    @spares.remove(spare.key_of(puzzle.key(), puffs))
   }
 }
