@@ -8,6 +8,7 @@ import time
 
 sys.dont_write_bytecode = True
 sys.path.insert(0, sys.path[0] + "/support")
+from chromium import expect_soon
 from player import OTHER_STEM, STEM, THREE_PUFFS, WHOLE_HI, new_player
 
 
@@ -26,6 +27,34 @@ def a_worse_flight_in_a_second_window_leaves_the_best_when_storage_is_full(first
     second.fly([THREE_PUFFS])
     second.open()
     second.expect_best(41, 90)
+
+
+def a_best_has_a_spare_though_the_spares_were_not_read(player, trouble):
+    player.open(trouble)
+    player.fly(WHOLE_HI)
+    player.mend()
+    player.open()
+    player.tab.run("localStorage['written-in-wind'] = localStorage['written-in-wind'].slice(0, -1)")
+    player.open()
+    player.expect_best(41, 90)
+
+
+def a_better_spare_that_has_not_been_read_survives(player, trouble):
+    player.open()
+    player.fly(WHOLE_HI)
+    player.tab.run("localStorage.clear()")
+    player.open(trouble)
+    player.fly([STEM])
+    player.mend()
+    player.open()
+    player.expect_best(41, 90)
+
+
+def the_player_is_told_if_there_is_no_spare(player, trouble, warning):
+    player.open(trouble)
+    assert "spare" not in player.text("body")
+    player.fly([STEM])
+    expect_soon(lambda: warning in player.text("body"), True)
 
 
 # A first flight, a worse one, a tie, a better one and a worse, with the best's points and puffs after each.
@@ -54,3 +83,8 @@ def run(test, *arguments):
 
 run(a_worse_flight_in_a_second_window_leaves_the_best_when_storage_is_full)
 run(the_spares_hold_the_best_flight_of_windows_that_know_nothing_of_each_other, "deaf")
+for trouble in ["slow", "no_reading"]:
+    run(a_better_spare_that_has_not_been_read_survives, trouble)
+    run(a_best_has_a_spare_though_the_spares_were_not_read, trouble)
+run(the_player_is_told_if_there_is_no_spare, "no_storage", "couldn’t keep a spare")
+run(the_player_is_told_if_there_is_no_spare, "slow", "hasn’t kept a spare")
