@@ -82,7 +82,8 @@ def run(test, *arguments):
 
 
 run(a_worse_flight_in_a_second_window_leaves_the_best_when_storage_is_full)
-run(the_spares_hold_the_best_flight_of_windows_that_know_nothing_of_each_other, "deaf")
+for trouble in ["deaf", "slow", "no_reading"]:
+    run(the_spares_hold_the_best_flight_of_windows_that_know_nothing_of_each_other, trouble)
 for trouble in ["slow", "no_reading"]:
     run(a_better_spare_that_has_not_been_read_survives, trouble)
     run(a_best_has_a_spare_though_the_spares_were_not_read, trouble)
