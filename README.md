@@ -153,8 +153,8 @@ including those that are added later:
 
 - Claims in app.stet say that the journal's text is written, and `spares.keep` is called, only while
   logging a flight, and that a flight is logged only as it lands.
-- The spares are private to state/spares, and package.stet lets other modules call only its
-  `puzzle_keys`, `bests_of` and `keep`. So a new function that removes one can't be called.
+- The spares are private to state/spares, and package.stet lets other modules use only `keep` and
+  four names that read. So a new function that removes one can't be called.
 - package.stet lets only state/journal, state/spares, state/drafts and state/choices use storage.
 
 The compiler would miss two things: a task that's added to state/spares, and code in one of those
@@ -186,14 +186,17 @@ Writing and removing the spares, reading them back, and that the older wins a ti
 test/spares.py does that in a real Chromium, with windows that know nothing of each other. A spare
 from an earlier release is read, and never changed.
 
-A best can still be lost in these three ways, which are accepted limits. REVIEWS.md has two more,
-which are bugs.
+A spare is written even if IndexedDB hasn't answered a read, or has refused one. If the browser
+refuses the write, or hasn't made it in two seconds, the page says so at that flight.
+
+A best can still be lost in these ways, which are accepted limits.
 
 - Neither copy can be saved, and no later flight is saved before the page closes. The page says that
   it couldn't save.
-- It has no spare, since its puzzle was last flown in a release that kept none, and the text is
-  damaged.
-- Two windows land flights in the same puzzle within a few milliseconds.
+- It has no spare, and the text is damaged, or is lost to a killed browser or to two windows that
+  save within a few milliseconds. It has none if its puzzle was last flown in a release that kept
+  none, or if the browser didn't write one before the page closed. The puzzle's next flight tries
+  again.
 
 **A chosen flight loops until the best is beaten.** Picking the drawing that loops is proved. It's the
 best if nothing was chosen, and otherwise the chosen flight, whatever that scored, until a flight

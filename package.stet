@@ -6,6 +6,6 @@ limits site
   // Nothing else can write over what the player has made.
   only site/src/state/journal, site/src/state/spares, site/src/state/drafts, site/src/state/choices may use Storage
   // A claim in app.stet says who may call `keep`, so there mustn't be another way to change a spare.
-  nobody may use site/src/state/spares.stet except site/src/state/spares.puzzle_keys, site/src/state/spares.bests_of, site/src/state/spares.keep
+  nobody may use site/src/state/spares.stet except site/src/state/spares.puzzle_keys, site/src/state/spares.bests_of, site/src/state/spares.are_saved, site/src/state/spares.have_failed, site/src/state/spares.keep
 
 ui site/

@@ -1,4 +1,4 @@
-import test_tabs { BrowserTab, css }
+import test_tabs { BrowserTab, becomes_true, css, wait }
 import ./rules/attempt { fly }
 import ./rules/journal
 import ./rules/sky { Spot }
@@ -17,6 +17,12 @@ fn best(tab: BrowserTab) -> List<Text> { tab.texts(css(".best .points")) }
 fn fly_strays(tab: BrowserTab) {
   draw_strays(tab)
   blow(tab)
+}
+
+// The warning about the spare goes by itself.
+fn dismiss_warnings(tab: BrowserTab) {
+  expect becomes_true(8s, () => not tab.has_text(css("body"), "spare copy"))
+  tab.click("Dismiss")
 }
 
 test "a damaged logbook doesn't cost another sky its best" {
@@ -55,7 +61,7 @@ test "a best that couldn't be saved is saved with the next flight" {
   draw_stem(tab)
   blow(tab)
   expect tab.has_text(css("body"), "Your changes couldn't be saved on this device.")
-  tab.click("Dismiss")
+  dismiss_warnings(tab)
   tab.set_storage_full(false)
   tab.click("Try again")
   fly_strays(tab)
@@ -80,7 +86,7 @@ test "a best that couldn't be saved isn't dropped when another window saves" {
   one.set_storage_full(true)
   draw_stem(one)
   blow(one)
-  one.click("Dismiss")
+  dismiss_warnings(one)
   one.set_storage_full(false)
   fly_strays(other)
   one.click("Try again")
@@ -179,4 +185,15 @@ test "a beaten spare is removed, and an earlier release's is read and left as it
   tab.store(:local, slot, none)
   tab.reload()
   expect best(tab) == ["Your best: 10 of 41"]
+}
+
+test "the player is told at each flight whose spare can't be kept, and at no other" {
+  set_time_limit(2m)
+  tab = open_game()
+  for is_full in [false, true, true, false] {
+    tab.set_storage_full(is_full)
+    fly_for(tab, -1)
+    expect becomes_true(3s, () => tab.has_text(css("body"), "spare copy")) == is_full
+    wait(10s)
+  }
 }

@@ -1,5 +1,6 @@
 // Keeps the journal in the browser.
 import storage
+import widgets/toasts
 import ./spares
 import ../rules/journal { Journal }
 import ../rules/logbook { Logbook }
@@ -7,6 +8,9 @@ import ../rules/sky { Spot }
 import ../rules/weather { Puzzle }
 
 const slot = "written-in-wind"
+
+// A spare is usually saved in a few milliseconds.
+const longest_wait_for_spare = 2s
 
 live saved = storage.slot(slot, Journal(), from_text: journal.read)
 
@@ -27,6 +31,27 @@ pub fn record(puzzle: Puzzle, puffs: [Spot]) {
   @saved.change(it => it.record(puzzle, puffs))
   if @saved.has_failed { @unsaved[puzzle.key()] = puzzle } else { @unsaved.clear() }
   spares.keep(puzzle, logbook_of(puzzle).best)
+  warn_if_no_spare()
+}
+
+action warn_if_no_spare() {
+  overlap if running
+
+  // An earlier failure says nothing of this save.
+  had_failed = spares.have_failed
+  await race(
+    () => await until spares.are_saved or (spares.have_failed and not had_failed),
+    () => await sleep(longest_wait_for_spare),
+  )
+
+  if spares.have_failed {
+    toasts.show("This browser couldn’t keep a spare copy of your best.", kind: :warning)
+  } else if not spares.are_saved {
+    toasts.show(
+      "This browser is slow, and hasn’t kept a spare copy of your best yet.",
+      kind: :warning,
+    )
+  }
 }
 
 // A slot that has failed takes in no other window's save, and once there is one, `change` fails for

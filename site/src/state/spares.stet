@@ -12,8 +12,11 @@ import ../rules/weather { Puzzle }
 data Spare { best: List<Spot>, since: Int = 0 }
 Spare is Json
 
-// Nothing is lost if only the copy can't be saved, so the player isn't told of that.
+// The usual notice would say that the flight wasn't saved, so state/journal has its own.
 live spares = storage.records<Spare>("written-in-wind.bests", shows_notice: false)
+
+pub live are_saved = @spares.is_saved
+pub live have_failed = @spares.has_failed
 
 // A puzzle's key comes once for each of its spares.
 pub fn puzzle_keys() -> List<Text> {
@@ -27,8 +30,6 @@ pub fn bests_of(puzzle_key: Str) -> List<List<Spot>> {
 }
 
 pub fn keep(puzzle: Puzzle, best: [Spot]) {
-  if @spares.is_loading or @spares.is_unavailable { return }
-
   flown = fly(puzzle.level, best) else return
   key = spare.key_of(puzzle.key(), best)
 
