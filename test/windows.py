@@ -1,0 +1,45 @@
+#!/usr/bin/env python3
+"""A window that was left open never wipes out a newer drawing, whatever trouble storage has.
+
+A page test can't fill localStorage alone, or have IndexedDB refuse a read, so this drives Chromium.
+"""
+import sys
+
+sys.dont_write_bytecode = True
+sys.path.insert(0, sys.path[0] + "/support")
+from chromium import expect_soon
+from player import STEM, THREE_PUFFS, WHOLE_HI, new_player
+
+
+def a_window_follows_another_when_local_storage_is_full(first):
+    first.fill_local_storage()
+    second = first.another_window()
+    second.fly(WHOLE_HI)
+    first.come_back()
+    first.expect_vapor(40)
+    first.expect_best(41, 90)
+
+    first.fly([STEM])
+    first.click("Use this one")
+    second.come_back()
+    expect_soon(lambda: second.text(".chosen"), "Your choice: 10 of 41")
+
+
+def a_window_that_is_refused_the_newer_drawing_does_not_save_over_it(first):
+    first.tab.run("trouble = 'no_reading'")
+    first.another_window().draw_afresh(WHOLE_HI)
+    first.come_back()
+    first.draw([(700, 100)])
+    expect_soon(lambda: "Your drawing couldn’t be saved" in first.text("body"), True)
+    first.open()
+    first.expect_vapor(40)
+
+
+for test in [
+    a_window_follows_another_when_local_storage_is_full,
+    a_window_that_is_refused_the_newer_drawing_does_not_save_over_it,
+]:
+    with new_player(is_hurried=True) as player:
+        player.open()
+        player.draw(THREE_PUFFS)
+        test(player)
