@@ -41,10 +41,10 @@ The brief left these open:
 - "Your best", the skies' stars and Your greetings go by your highest score, whatever loops. While
   another drawing loops, a line under it says what that one scored, and offers Use my best.
 - Each puzzle's best, choice, ghosts and unfinished drawing are kept in this browser. If two windows
-  draw or choose in one puzzle, the later change is kept. Undo goes back to when the page was
-  opened, and there's no Redo.
+  draw or choose in one puzzle at the same moment, the later change is kept. Undo goes back to when
+  the page was opened, or another window's drawing arrived, and there's no Redo.
 - While you touch up, a red cross marks each dot that the last flight missed. The crosses go with
-  Try again, with a reload, or when Improve brings back some other drawing.
+  Try again, with a reload, or when Improve or another window brings some other drawing.
 
 ## Greetings of your own
 
@@ -239,6 +239,12 @@ Whatever is drawn in the moment before it loads is added after it, as far as the
 Undo takes that back. If the browser refuses the read, the player can still draw, and is told that
 the new drawing isn't saved. This is only tested, by test/opening.py, which holds back or refuses
 the read in a real Chromium.
+
+**Every window's easel has the drawing that was last kept.** Taking it in saves nothing. It waits
+for a stroke that's under way, which then wins as the later change, and for a flight that's in the
+air or showing its score. After that flight, Touch up and Try again both show the newer drawing, and
+Improve replaces it as a step that Undo takes back. If the browser refuses to read it, nothing is
+saved over it, and the player is told. This is only tested, by windows.tests and test/windows.py.
 
 **Tracing doesn't hold up the page.** Write your own and Your greetings do it in workers, or on the
 page if there are none. Opening a link or a row traces that one greeting on the page. This is only

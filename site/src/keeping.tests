@@ -118,16 +118,14 @@ test "each puzzle's drawing is there on the next visit, whichever window made it
   }
 }
 
-test "another window in the same puzzle doesn't disturb the drawing on this one's easel" {
+test "two windows in one puzzle work on the same drawing" {
   set_time_limit(2m)
   (one, other) = (open_game(), open_game())
   draw_stem(one)
   draw_strays(other)
   open_sky(one, "Thermal")
   open_sky(one, "First Light")
-  expect vapor(one) == "Vapor 107 of 130" and vapor(other) == "Vapor 127 of 130"
-
-  // The one that's kept is the one that was changed last.
+  expect vapor(one) == "Vapor 104 of 130" and vapor(other) == "Vapor 104 of 130"
   one.reload()
-  expect vapor(one) == "Vapor 127 of 130"
+  expect vapor(one) == "Vapor 104 of 130"
 }

@@ -27,22 +27,35 @@ var puzzle_key = Weather.dawn.puzzle().key()
 // A look at another puzzle costs the player neither their drawing nor the way back to earlier ones.
 var shelf = Map<Text, Sheet>()
 
-// The puzzles whose sheets have taken in the kept drawing. No other sheet may be saved over it.
-var resumed = Set<Text>()
+// Each puzzle's kept drawing, as its sheet last took it in or saved it. A sheet that has never
+// taken it in may not be saved over it.
+var last_kept = Map<Text, List<Spot>>()
+var was_save_skipped = false
 
 pub live is_stroking = @stroke is not none
 pub live can_undo = @history.can_undo()
-pub live can_resume = drafts.have_loaded and not @is_stroking
 
-// A sheet takes the drawing from an earlier visit, unless it has been worked on since it last did.
+live kept = drafts.puffs_of(@puzzle_key)
+
+pub live can_resume =
+  drafts.have_loaded and not @is_stroking and @last_kept.get(@puzzle_key) != @kept
+
+// Another window has kept a newer drawing than this sheet's.
+pub live is_outdated = @can_resume and @last_kept.has(@puzzle_key)
+
+// The sheet takes the drawing that was last kept, on an earlier visit or by another window.
 pub fn resume() {
   if not @can_resume { return }
 
-  is_touched = @can_undo or not @draft.puffs.is_empty()
-  if is_touched and @resumed.has(@puzzle_key) { return }
+  // The old steps go too, or Undo would save an old drawing over the new one.
+  if @is_outdated {
+    @draft = Draft(@draft.vapor)
+    @history.clear()
+  }
 
-  take_in(drafts.puffs_of(@puzzle_key))
-  @resumed.add(@puzzle_key)
+  is_touched = @can_undo or not @draft.puffs.is_empty()
+  take_in(@kept)
+  @last_kept[@puzzle_key] = @kept
   if is_touched { save() }
 }
 
@@ -57,12 +70,17 @@ fn take_in(kept: [Spot]) {
   @history.change(edit @draft, it => it.draw(early.map(puff => puff.point())))
 }
 
+// A read that was refused may have had a newer drawing in it.
 fn save() {
-  if @resumed.has(@puzzle_key) { drafts.keep(@puzzle_key, @draft.puffs) }
+  @was_save_skipped = not drafts.have_loaded or not @last_kept.has(@puzzle_key)
+  if @was_save_skipped { return }
+
+  drafts.keep(@puzzle_key, @draft.puffs)
+  @last_kept[@puzzle_key] = @draft.puffs
 }
 
 task warn_of_refusal {
-  await until drafts.are_refused and @can_undo and not @resumed.has(@puzzle_key)
+  await until drafts.are_refused and @was_save_skipped
   toasts.show("Your drawing couldn’t be saved on this device.", kind: :warning)
 }
 
@@ -131,6 +149,7 @@ pub fn clear() { redraw([]) }
 // Replaces the whole drawing, as one step that can be undone.
 pub fn redraw(puffs: [Spot]) {
   finish_stroke()
+  if @is_outdated { resume() }
   @history.change(edit @draft, it => {
     it = Draft(it.vapor)
     it.draw(puffs.map(puff => puff.point()))

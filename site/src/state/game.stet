@@ -55,10 +55,11 @@ pub fn open(next: Puzzle) {
 
 // This waits out a flight, or Try again would clear a kept drawing that the player hasn't seen.
 task resume_drawing {
-  restart on @puzzle.key()
-
-  await until @is_drawing and easel.can_resume
-  easel.resume()
+  loop {
+    await until @is_drawing and easel.can_resume
+    if easel.is_outdated { _ = @touching_up.swap_remove(@puzzle.key()) }
+    easel.resume()
+  }
 }
 
 pub fn release() {
@@ -113,8 +114,10 @@ pub fn back_to_drawing() {
 pub fn start_afresh() {
   _ = @touching_up.swap_remove(@puzzle.key())
   back_to_drawing()
-  easel.clear()
   easel.choose(:pen)
+
+  // If there's a newer drawing, it's about to take the flown one's place, and mustn't be cleared.
+  if not easel.is_outdated { easel.clear() }
 }
 
 pub fn return_to_looping() {
