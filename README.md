@@ -244,7 +244,9 @@ the read in a real Chromium.
 for a stroke that's under way, which then wins as the later change, and for a flight that's in the
 air or showing its score. After that flight, Touch up and Try again both show the newer drawing, and
 Improve replaces it as a step that Undo takes back. If the browser refuses to read it, nothing is
-saved over it, and the player is told. This is only tested, by windows.tests and test/windows.py.
+saved over it, and the player is told. Windows hear of each other's drawings, spares and choices even
+when localStorage is full. A window whose own save has failed says so, and goes on with its own
+drawing, which it saves when it can. This is only tested, by windows.tests and test/windows.py.
 
 **Tracing doesn't hold up the page.** Write your own and Your greetings do it in workers, or on the
 page if there are none. Opening a link or a row traces that one greeting on the page. This is only

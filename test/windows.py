@@ -35,9 +35,33 @@ def a_window_that_is_refused_the_newer_drawing_does_not_save_over_it(first):
     first.expect_vapor(40)
 
 
+def windows_that_draw_at_once_keep_their_own_puzzles_and_agree_on_a_shared_one(first):
+    second = first.another_window_beside()
+
+    def tap_in_both():
+        for x in range(100, 300, 10):
+            for event in ["mousePressed", "mouseReleased"]:
+                first.mouse(event, (x, 100))
+                second.mouse(event, (x, 200))
+        first.settle()
+        second.settle()
+
+    second.click("Crosswind")
+    tap_in_both()
+    first.expect_vapor(107)
+    second.expect_vapor(180, 200)
+
+    second.click("First Light")
+    tap_in_both()
+    windows = [first, second, first.another_window()]
+    expect_soon(lambda: len({window.text(".vapor span") for window in windows}), 1)
+    assert int(first.text(".vapor span").split()[1]) < 107
+
+
 for test in [
     a_window_follows_another_when_local_storage_is_full,
     a_window_that_is_refused_the_newer_drawing_does_not_save_over_it,
+    windows_that_draw_at_once_keep_their_own_puzzles_and_agree_on_a_shared_one,
 ]:
     with new_player(is_hurried=True) as player:
         player.open()

@@ -86,6 +86,11 @@ class Player:
         other.open(trouble)
         return other
 
+    def another_window_beside(self):
+        """Both go on getting frames."""
+        self.tab.call("Emulation.setFocusEmulationEnabled", enabled=True)
+        return self.another_window()
+
     def come_back(self):
         self.tab.call("Page.bringToFront")
         self.settle()

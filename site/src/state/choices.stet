@@ -1,9 +1,11 @@
 // Keeps each puzzle's choice in a record of its own, so that choosing writes nothing that holds a
 // best, or belongs to another puzzle.
 import storage
+import ./windows
 import ../rules/choice { Choice }
 
 live saved = storage.records<Choice>("written-in-wind.choices")
+live herald = windows.herald(@saved.is_saved)
 
 pub fn choice_of(puzzle_key: Str) -> Choice? { @saved.all.get(puzzle_key) }
 

@@ -1,6 +1,7 @@
 // Keeps each puzzle's drawing in the browser, as it was last left on the easel.
 import json { Json }
 import storage
+import ./windows
 import ../rules/sky { Spot }
 
 data SavedDraft { puffs: List<Spot> }
@@ -8,6 +9,7 @@ SavedDraft is Json
 
 // Records outlast a crash, and take none of the little room that the journal has.
 live saved = storage.records<SavedDraft>("written-in-wind.drafts")
+live herald = windows.herald(@saved.is_saved)
 
 pub live are_refused = @saved.is_unavailable
 pub live have_loaded = not @saved.is_loading and not @are_refused

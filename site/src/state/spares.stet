@@ -3,6 +3,7 @@
 // claim would see a task that was written here, so don't add one.
 import json { Json }
 import storage
+import ./windows
 import ../rules/attempt { fly }
 import ../rules/sky { Spot }
 import ../rules/spare
@@ -14,6 +15,7 @@ Spare is Json
 
 // The usual notice would say that the flight wasn't saved, so state/journal has its own.
 live spares = storage.records<Spare>("written-in-wind.bests", shows_notice: false)
+live herald = windows.herald(@spares.is_saved)
 
 pub live are_saved = @spares.is_saved
 pub live have_failed = @spares.has_failed
