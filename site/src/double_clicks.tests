@@ -1,6 +1,6 @@
 // The second half of a double click or tap on a control neither draws nor erases.
-import test_tabs { BrowserTab, wait }
-import ./player { canvas, draw_stem, on_screen, open_game, open_sky, vapor }
+import test_tabs { BoundingBox, BrowserTab, css, wait }
+import ./player { canvas, draw_stem, on_screen, open_game, open_sky, slot, vapor }
 
 with test_tabs
 
@@ -58,4 +58,87 @@ test "a double tap on Try it yourself draws nothing, and quick taps on the sky l
   }
 
   expect vapor(tab) == "Vapor 128 of 130"
+}
+
+type Hand = mouse | finger
+
+// The place is in the window's pixels, and the press goes to whatever is there.
+fn press_at(tab: BrowserTab, hand: Hand, x: F64, y: F64) {
+  front = if tab.count(css("dialog")) > 0 { css("dialog") } else { canvas }
+  box = tab.bounding_box(front)
+  match hand {
+    :mouse => {
+      tab.point_at(front, x - box.x, y - box.y)
+      tab.pointer_down()
+      tab.pointer_up()
+    }
+    :finger => {
+      tab.finger_down(front, x - box.x, y - box.y)
+      tab.finger_up()
+    }
+  }
+}
+
+fn middle(box: BoundingBox) -> (F64, F64) { (box.x + box.width / 2.0, box.y + box.height / 2.0) }
+
+const one_puff = `{"puffs":[{"x":5,"y":5}]}`
+
+// Every way to close a dialog by a press is tried: each of its buttons, and outside it.
+test "whatever is behind a dialog, a double press that closes it changes no drawing" {
+  set_time_limit(5m)
+  (hand, width, height) =
+    each((Hand.mouse, 1280, 900), (Hand.finger, 390, 800), (Hand.finger, 844, 390))
+
+  greetings = ["HI", "A", "B", "C", "D", "E"]
+  tab = open_game(has_touch: hand == :finger)
+  tab.resize(width, height)
+  tab.store(:local, slot, `{"logbooks":{"dawn:HI":{"best":[{"x":222,"y":220}]}}}`)
+  for greeting in greetings {
+    tab.store_file("{slot}.drafts/dawn:{greeting}", one_puff.bytes)
+  }
+
+  for opener in ["Watch and share", "How to play", "Write your own", "Your greetings"] {
+    for way in 0..8 {
+      open_sky(tab, "First Light")
+      behind = [middle(tab.bounding_box("Clear")), (20.0, tab.bounding_box(canvas).y + 20.0)]
+      tab.click(opener)
+      wait(600ms)
+      (x, y) =
+        (behind + tab.bounding_boxes(css("dialog button")).map(middle)).get(way) else (0.0, 0.0)
+
+      // The hand slips a little, as a real one does.
+      press_at(tab, hand, x, y)
+      wait(300ms)
+      press_at(tab, hand, x + 8.0, y)
+      wait(600ms)
+      if tab.count(css("dialog")) > 0 { tab.press("escape") }
+      expect vapor(tab) == "Vapor 129 of 130" and tab.is_disabled("Undo")
+      if (x, y) == (0.0, 0.0) { break }
+    }
+  }
+
+  expect greetings.all(it => tab.stored_file("{slot}.drafts/dawn:{it}")?.text() == one_puff)
+}
+
+test "just a press within half a second and 40 pixels of one off the sky is dropped, with either tool" {
+  set_time_limit(3m)
+  tab = open_game()
+
+  // This is in the sky, and outside the dialog.
+  (x, y) = (80.0, 300.0)
+  for (gap, slip, is_dropped) in [(450ms, 39.0, true), (550ms, 0.0, false), (0ms, 41.0, false)] {
+    for tool in ["Draw", "Erase"] {
+      wait(1s)
+      tab.click("Draw")
+      press_at(tab, :mouse, x + slip, y)
+      tab.click(tool)
+      before = vapor(tab)
+      tab.click("How to play")
+      wait(1s)
+      press_at(tab, :mouse, x, y)
+      wait(gap)
+      press_at(tab, :mouse, x + slip, y)
+      expect tab.count(css("dialog")) == 0 and (vapor(tab) == before) == is_dropped
+    }
+  }
 }
