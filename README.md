@@ -27,6 +27,8 @@ The brief left these open:
 
 - A stroke leaves a puff every 10 pixels of a 1000 by 600 sky, and each costs one vapor. Erasing
   gives it back.
+- A press on the sky neither draws nor erases if it comes within half a second and 40 screen pixels
+  of a click or tap on anything else. It's taken for the second half of a double click.
 - A puff covers every dot within 18 pixels. One that covers none is a stray, even if it has blown
   out of the sky, so a score can be negative. Stars come at 35%, 65% and 90% of the dots.
 - In the last four skies, the feather shows only part of the flight. Each flight earns a hint,

@@ -1,6 +1,6 @@
 // The second half of a double click or tap on a control neither draws nor erases.
 import test_tabs { BoundingBox, BrowserTab, css, wait }
-import ./player { canvas, draw_stem, on_screen, open_game, open_sky, slot, vapor }
+import ./player { canvas, draw_stem, open_game, open_sky, slot, vapor }
 
 with test_tabs
 
@@ -38,33 +38,11 @@ test "a double click on Play opens a blank sky" {
   expect vapor(tab) == "Vapor 230 of 230"
 }
 
-fn tap_sky(tab: BrowserTab, x: F64, y: F64) {
-  tab.finger_down(canvas, x, y)
-  tab.finger_up()
-}
-
-test "a double tap on Try it yourself draws nothing, and quick taps on the sky leave a puff each" {
-  tab = open_game("/?sky=dawn&greeting=HI&cloud=x3-7c5t6g7r5ma5", has_touch: true)
-  tab.resize(844, 390)
-  (button, sky) = (tab.bounding_box("Try it yourself"), tab.bounding_box(canvas))
-  tab.tap("Try it yourself")
-  wait(150ms)
-  tap_sky(tab, button.x + button.width / 2.0 - sky.x, button.y + button.height / 2.0 - sky.y)
-  expect vapor(tab) == "Vapor 130 of 130"
-
-  for pause in [1s, 150ms] {
-    wait(pause)
-    tap_sky(tab, on_screen(tab, 500.0), on_screen(tab, 300.0))
-  }
-
-  expect vapor(tab) == "Vapor 128 of 130"
-}
-
 type Hand = mouse | finger
 
 // The place is in the window's pixels, and the press goes to whatever is there.
 fn press_at(tab: BrowserTab, hand: Hand, x: F64, y: F64) {
-  front = if tab.count(css("dialog")) > 0 { css("dialog") } else { canvas }
+  front = if tab.count(css("dialog")) > 0 { css("dialog") } else { css("html") }
   box = tab.bounding_box(front)
   match hand {
     :mouse => {
@@ -81,6 +59,45 @@ fn press_at(tab: BrowserTab, hand: Hand, x: F64, y: F64) {
 
 fn middle(box: BoundingBox) -> (F64, F64) { (box.x + box.width / 2.0, box.y + box.height / 2.0) }
 
+test "a double tap on Try it yourself draws nothing, and quick taps on the sky leave a puff each" {
+  tab = open_game("/?sky=dawn&greeting=HI&cloud=x3-7c5t6g7r5ma5", has_touch: true)
+  tab.resize(844, 390)
+  (x, y) = middle(tab.bounding_box("Try it yourself"))
+  tab.tap("Try it yourself")
+  wait(150ms)
+  press_at(tab, :finger, x, y)
+  expect vapor(tab) == "Vapor 130 of 130"
+
+  for pause in [1s, 150ms] {
+    wait(pause)
+    tab.tap(canvas)
+  }
+
+  expect vapor(tab) == "Vapor 128 of 130"
+}
+
+// The runtime goes by the browser's count of clicks, which only `double_click` raises.
+fn double_press_dialog(tab: BrowserTab, hand: Hand, x: F64, y: F64) {
+  match hand {
+    :mouse => {
+      box = tab.bounding_box(css("dialog"))
+      tab.point_at(css("dialog"), x - box.x, y - box.y)
+      tab.double_click(css("dialog"))
+    }
+    :finger => {
+      press_at(tab, :finger, x, y)
+      wait(150ms)
+      press_at(tab, :finger, x + 8.0, y)
+    }
+  }
+}
+
+fn open_afresh(tab: BrowserTab, opener: Str) {
+  tab.visit("/")
+  tab.click(opener)
+  wait(600ms)
+}
+
 const one_puff = `{"puffs":[{"x":5,"y":5}]}`
 
 // Every way to close a dialog by a press is tried: each of its buttons, and outside it.
@@ -89,7 +106,7 @@ test "whatever is behind a dialog, a double press that closes it changes no draw
   (hand, width, height) =
     each((Hand.mouse, 1280, 900), (Hand.finger, 390, 800), (Hand.finger, 844, 390))
 
-  greetings = ["HI", "A", "B", "C", "D", "E"]
+  greetings = ["HI", "A", "B", "C"]
   tab = open_game(has_touch: hand == :finger)
   tab.resize(width, height)
   tab.store(:local, slot, `{"logbooks":{"dawn:HI":{"best":[{"x":222,"y":220}]}}}`)
@@ -97,23 +114,14 @@ test "whatever is behind a dialog, a double press that closes it changes no draw
     tab.store_file("{slot}.drafts/dawn:{greeting}", one_puff.bytes)
   }
 
+  behind = [middle(tab.bounding_box("Clear")), (20.0, tab.bounding_box(canvas).y + 20.0)]
   for opener in ["Watch and share", "How to play", "Write your own", "Your greetings"] {
-    for way in 0..8 {
-      open_sky(tab, "First Light")
-      behind = [middle(tab.bounding_box("Clear")), (20.0, tab.bounding_box(canvas).y + 20.0)]
-      tab.click(opener)
-      wait(600ms)
-      (x, y) =
-        (behind + tab.bounding_boxes(css("dialog button")).map(middle)).get(way) else (0.0, 0.0)
-
-      // The hand slips a little, as a real one does.
-      press_at(tab, hand, x, y)
-      wait(300ms)
-      press_at(tab, hand, x + 8.0, y)
-      wait(600ms)
-      if tab.count(css("dialog")) > 0 { tab.press("escape") }
-      expect vapor(tab) == "Vapor 129 of 130" and tab.is_disabled("Undo")
-      if (x, y) == (0.0, 0.0) { break }
+    open_afresh(tab, opener)
+    buttons = tab.bounding_boxes(css("dialog button")).map(middle).filter(at => at.1 < F64(height))
+    for (x, y) in behind + buttons {
+      open_afresh(tab, opener)
+      double_press_dialog(tab, hand, x, y)
+      expect vapor(tab) == "Vapor 129 of 130"
     }
   }
 

@@ -6,6 +6,7 @@ import ../rules/vector { Vector }
 import ../state/easel
 import ../state/game
 import ../state/keys
+import ../state/presses
 
 pub view Stage() {
   <canvas
@@ -18,7 +19,9 @@ pub view Stage() {
     aria-label="The sky, with {game.puzzle.level.greeting} in dots. Arrow keys move, and Shift draws."
     on.mount={await scene.animate(element)}
     on.pointerdown={
-      if event.button == 0 and game.is_drawing { easel.press(event.id, position(event)) }
+      if event.button == 0 and game.is_drawing and not presses.is_second_half(event) {
+        easel.press(event.id, position(event))
+      }
     }
     on.pointermove={easel.move_to(event.id, position(event))}
     on.pointerup={easel.lift(event.id)}
