@@ -23,7 +23,7 @@ touch the drawing up or try again.
 - **Write your own** traces a name or a short greeting through each wind, and shows where it fits.
 - **Your greetings** lists the ones that you've flown or begun, and takes you back to them.
 
-The brief left these open:
+The brief left these open. **Accepted limits**, below, has the exceptions.
 
 - A stroke leaves a puff every 10 pixels of a 1000 by 600 sky, and each costs one vapor. Erasing
   gives it back.
@@ -43,8 +43,8 @@ The brief left these open:
 - "Your best", the skies' stars and Your greetings go by your highest score, whatever loops. While
   another drawing loops, a line under it says what that one scored, and offers Use my best.
 - Each puzzle's best, choice, ghosts and unfinished drawing are kept in this browser. If two windows
-  draw or choose in one puzzle at the same moment, the later change is kept. Undo goes back to when
-  the page was opened, or another window's drawing arrived, and there's no Redo.
+  draw or choose in one puzzle at the same moment, the later change is kept. Undo goes back up to
+  1,000 steps, but not past the page's opening or another window's drawing. There's no Redo.
 - While you touch up, a red cross marks each dot that the last flight missed. The crosses go with
   Try again, with a reload, or when Improve or another window brings some other drawing.
 
@@ -85,8 +85,8 @@ accent only breaks a tie, and then by the skies' order.
 ## The rules, and how they're kept
 
 The proofs are about the functions in rules/. No proof says what a view draws, or that the page
-hands those functions the open puzzle. That's tested, in Chromium. REVIEWS.md lists the cases in
-which a rule below is known to be broken.
+hands those functions the open puzzle. That's tested, in Chromium. Each rule holds apart from the
+accepted limits, which follow them.
 
 A *puzzle*, or *level*, is one greeting in one sky. Its *logbook* holds its best and its ghosts. The
 *journal* is all the logbooks, saved as one text, and a *spare* is a second copy of a best.
@@ -147,11 +147,10 @@ four latest others in their order, and counts as one flight. Painting them is on
 **The best result is never lost to a worse one.** It's proved that a flight replaces the journal's
 best only if it scores higher or there was none, and always does then. It's also proved that it
 leaves other puzzles' logbooks alone, and that the journal's text reads back exactly. Saving is only
-tested, with a reload, two windows and a full storage. So is that a worse drawing doesn't replace a
-spare.
+tested, with a reload, two windows and a full storage.
 
-**Only a flight changes a best or its spare.** The compiler checks this for every control and task,
-including those that are added later:
+**Nothing that the player does changes a best or its spare, except a flight.** The compiler checks
+this for every control and task, including those that are added later:
 
 - Claims in app.stet say that the journal's text is written, and `spares.keep` is called, only while
   logging a flight, and that a flight is logged only as it lands.
@@ -163,12 +162,12 @@ The compiler would miss two things: a task that's added to state/spares, and cod
 four modules that opens the spares by their stored name. So controls.tests also uses each control,
 and checks that neither copy has changed.
 
-**Damage to what's saved costs only the damaged part.** In the journal, a damaged puff is dropped,
-and the rest of its drawing is kept and scored as it stands. It's proved that damage inside one
-logbook doesn't affect another, and that a best keeps every puff that can be read. Both proofs start
-from a text that has been split into logbooks and their parts. The splitting, and mending the ghosts,
-are only tested. A spare, a choice or an unfinished drawing is a record of its own, which is read
-whole or not at all.
+**Damage to one puzzle's logbook costs no other.** In the journal, a damaged puff is dropped, and
+the rest of its drawing is kept and scored as it stands. It's proved that damage inside one logbook
+doesn't affect another, and that a best keeps every puff that can be read. Both proofs start from a
+text that has been split into logbooks and their parts. The splitting, and mending the ghosts, are
+only tested. A spare, a choice or an unfinished drawing is a record of its own, which is read whole
+or not at all.
 
 If the text can't be split up, since it isn't JSON or repeats a name, what couldn't be split starts
 afresh. At the next flight, the old text is copied to the key `written-in-wind.unread`, or to
@@ -191,22 +190,13 @@ from an earlier release is read, and never changed.
 A spare is written even if IndexedDB hasn't answered a read, or has refused one. If the browser
 refuses the write, or hasn't made it in two seconds, the page says so at that flight.
 
-A best can still be lost in these ways, which are accepted limits.
-
-- Neither copy can be saved, and no later flight is saved before the page closes. The page says that
-  it couldn't save.
-- It has no spare, and the text is damaged, or is lost to a killed browser or to two windows that
-  save within a few milliseconds. It has none if its puzzle was last flown in a release that kept
-  none, or if the browser didn't write one before the page closed. The puzzle's next flight tries
-  again.
-
 **A chosen flight loops until the best is beaten.** Picking the drawing that loops is proved. It's the
 best if nothing was chosen, and otherwise the chosen flight, whatever that scored, until a flight
 beats the best and takes over.
 
 Those proofs assume that the choice is still saved. The page deletes it at Use my best and at a new
-high score, and it's only tested that a tie or a worse flight doesn't delete it too. The buttons, the
-focus and saving the choice are only tested. So are these rules:
+high score, and it's only tested that a tie or a worse flight doesn't delete it too. The buttons,
+the focus and saving the choice are only tested. So are these rules:
 
 - **The best can always be played, sent and improved,** after one press of Use my best at most.
 - **The link that's copied plays the drawing that's looping, puff for puff,** even if that changes
@@ -214,9 +204,9 @@ focus and saving the choice are only tested. So are these rules:
 - **Choosing in one puzzle changes nothing in another.** Each choice is a record of its own, in
   IndexedDB, apart from the journal.
 
-The best loops in the moment before a choice has loaded, or if the choice can't be read. One that
-can't be saved lasts until the page closes, and the page says that it couldn't save.
-test/choosing.py holds back or refuses the read in a real Chromium.
+The best loops in the moment before a choice has loaded. A choice that can't be saved lasts until
+the page closes, and the page says that it couldn't save. test/choosing.py holds back or refuses the
+read in a real Chromium.
 
 **Every own greeting with a best or a kept drawing is listed, once for each sky.** It's proved that
 every puzzle with a best in the journal is found. It's also proved that, of the puzzles that are
@@ -225,16 +215,15 @@ putting the three together, are only tested. So are the order, the scores, and d
 damage has left with nothing to open. If the browser refuses to read what's kept, the list says that
 some may be missing.
 
-**A link plays the drawing that was sent, or none.** Its drawing comes last, and begins with a count
-of its puffs, as in `cloud=x3-7c5t6g7r5ma5`. Cut anywhere in that, it gets the "torn by the wind"
-warning, and cut earlier, it at most opens a puzzle. It's proved that a drawing which is spelled out
-for a link reads back puff for puff, and that no shorter start of that text holds any puffs. The
-rest of the link, and the warning, are only tested. A link with a character changed may spell
-another drawing. The longest link that has been found has 1,700 puffs, and is under 7,000 bytes.
+**A link plays the drawing that was sent, or none if it's cut short.** Its drawing comes last, and
+begins with a count of its puffs, as in `cloud=x3-7c5t6g7r5ma5`. Cut anywhere in that, it gets the
+"torn by the wind" warning, and cut earlier, it at most opens a puzzle. It's proved that a drawing
+which is spelled out for a link reads back puff for puff, and that no shorter start of that text
+holds any puffs. The rest of the link, and the warning, are only tested. The longest link that has
+been found has 1,700 puffs, and is under 7,000 bytes.
 
-Old links have no count, so one that's cut between two puffs can't be told from a shorter drawing.
-It's proved that a drawing reads back without its count too. But the proofs cover only this
-release's spelling. That links from earlier releases still play is only tested.
+Old links have no count. It's proved that a drawing reads back without its count too. But the proofs
+cover only this release's spelling. That links from earlier releases still play is only tested.
 
 **Opening the page never costs a kept drawing.** Nothing is saved over one that has yet to load.
 Whatever is drawn in the moment before it loads is added after it, as far as the vapor goes, and
@@ -242,22 +231,54 @@ Undo takes that back. If the browser refuses the read, the player can still draw
 the new drawing isn't saved. This is only tested, by test/opening.py, which holds back or refuses
 the read in a real Chromium.
 
-**Every window's easel has the drawing that was last kept.** Taking it in saves nothing. It waits
-for a stroke that's under way, which then wins as the later change, and for a flight that's in the
-air or showing its score. After that flight, Touch up and Try again both show the newer drawing, and
-Improve replaces it as a step that Undo takes back. If the browser refuses to read it, nothing is
-saved over it, and the player is told. Windows hear of each other's drawings, spares and choices even
-when localStorage is full. A window whose own save has failed says so, and goes on with its own
-drawing, which it saves when it can. This is only tested, by windows.tests and test/windows.py.
+**Every window's easel has the drawing that was last kept.** Opening a puzzle or returning to a
+window doesn't change that drawing. Taking it in waits for a stroke that's under way, which then
+wins as the later change, and for a flight that's in the air or showing its score. After that
+flight, Touch up and Try again both show the newer drawing, and Improve replaces it as a step that
+Undo takes back. If the browser refuses to read it, nothing is saved over it, and the player is
+told. Windows hear of each other's drawings, spares and choices even when localStorage is full. A
+window whose own save has failed says so, and goes on with its own drawing, which it saves when it
+can. This is only tested, by windows.tests and test/windows.py.
 
 **Tracing doesn't hold up the page.** Write your own and Your greetings do it in workers, or on the
 page if there are none. Opening a link or a row traces that one greeting on the page. This is only
 tested, by test/largest.py, which times the hardest greetings and fifty rows in a real Chromium.
 
-Everything else is only tested: keeping an unfinished drawing, earning hints, Undo, the controls and
-what's painted. The page tests read back the figures and the canvas's pixels. They look at the
-flight, the loop, the stars, a ghost, a hint, the feather and the pen's ring in every sky. Of the
-scenery, only the balloon's arrival, the currents and what could hide a dot have tests.
+Everything else is only tested: keeping an unfinished drawing, earning hints, Undo, the controls,
+double clicks and what's painted. The page tests read back the figures and the canvas's pixels. They
+look at the flight, the loop, the stars, a ghost, a hint, the feather and the pen's ring in every
+sky. Of the scenery, only the balloon's arrival, the currents and what could hide a dot have tests.
+
+## Accepted limits
+
+A best can still be lost in two ways:
+
+- Neither copy can be saved, and no later flight is saved before the page closes. The page says that
+  it couldn't save.
+- It has no spare, and the journal is damaged, or is lost to a killed browser or to two windows that
+  save within a few milliseconds. It has none if its puzzle was last flown in a release that kept
+  none, or if the browser refused to write one or hadn't done so when the page closed. The page
+  warns of those two at the flight, and the puzzle's next flight tries again.
+
+REVIEWS.md has the steps for the rest.
+
+- What's drawn before the kept drawings load is lost if you change sky and don't come back in that
+  visit. If you do come back, that's when it's added to the kept drawing.
+- A choice ends if an older, higher best loads after it was made.
+- If a choice can't be read, the best loops and is shared, and nothing says so.
+- One damaged puff in the journal can raise a best to a score that no flight earned, and so end a
+  choice.
+- Undo stops after 1,000 steps.
+- Once the browser has restarted its graphics, the backdrop, arrows and ghosts go and flights smear,
+  until another sky is opened.
+- If the page misses the mouse's release, the pen draws on with no button down, and the stroke isn't
+  kept until the next press.
+- A stroke that begins outside the sky draws nothing, though a hint may begin on the very edge.
+- A link that has been altered may play another drawing. So may an old one that's cut between two
+  puffs.
+- A comma can make a greeting too long, as in "Happy birthday, Anna", and the refusal doesn't say
+  that dropping it would do.
+- On a phone, the open sky's tab can be out of sight.
 
 ## The code
 
@@ -265,7 +286,7 @@ It's all in site/src, apart from the scripts in test/.
 
 | Folder | What's in it |
 |-|-|
-| rules/ | The wind, the score, lettering, finding room, levels, logbooks and choices, with their claims. It has no vars or views. |
+| rules/ | The wind, the score, lettering, finding room, levels, logbooks, spares and choices, with their claims. It has no vars or views. |
 | state/ | What changes as you play, and saving it |
 | paint/ | What goes on a canvas |
 | views/ | The markup |

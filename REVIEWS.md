@@ -1,5 +1,8 @@
 # Reviews
 
+Bugs 1 to 3 have since been fixed, and so have the way back to the best and the window that's left
+open. The owner has accepted the other findings as limits, which README.md lists.
+
 ## 2027-01-09, at bfdda5a
 
 Six bugs were seen, all in the built page in a real Chromium. Only the third is likely in everyday
