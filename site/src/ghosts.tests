@@ -61,8 +61,9 @@ test "a flight that's called off leaves no ghost" {
 test "two windows add to the same logbook" {
   (one, other) = (open_game(), open_game())
   draw_stem(one)
-  draw_strays(other)
   one.click("Let the wind blow")
+  other.click("Clear")
+  draw_strays(other)
   wait(1s)
   blow(other)
   expect ghosts(one) == ["-3", "10"] and ghosts(other) == ["-3", "10"]
