@@ -4,7 +4,7 @@ import ./rules/postcard
 import ./rules/sky { Spot }
 import ./rules/weather { Puzzle }
 import ./player { blow, color, draw, draw_hi, draw_stem, draw_strays, is_cloud, open_game }
-import ./player { shared_address, slot, sum, vapor }
+import ./player { open_sky, shared_address, slot, sum, vapor }
 
 with test_tabs
 
@@ -386,4 +386,18 @@ test "How to play explains both buttons" {
   tab = open_game()
   tab.click("How to play")
   expect tab.texts(css("dialog p strong")) == [use, use_best]
+}
+
+test "each button leaves a line in its place, until it's offered again or the sky is left" {
+  set_time_limit(2m)
+  tab = open_game()
+  fly_afresh(tab, draw_a)
+  fly_afresh(tab, draw_strays)
+  tab.click(use)
+  expect tab.texts(css(".in-use, .chosen")) == ["This one loops now.", "Your choice: -3 of 41"]
+  tab.click(use_best)
+  expect tab.texts(css(".in-use, .chosen")) == ["Your best loops now."] and tab.is_visible(use)
+  open_sky(tab, "Thermal")
+  open_sky(tab, "First Light")
+  expect tab.count(css(".in-use, .chosen")) == 0
 }

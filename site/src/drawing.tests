@@ -68,3 +68,9 @@ test "each sky keeps its own drawing, and Undo doesn't reach into another" {
   open_sky(tab, "First Light")
   expect vapor(tab) == "Vapor 119 of 130"
 }
+
+test "a right click draws nothing" {
+  tab = open_game()
+  tab.right_click(canvas)
+  expect vapor(tab) == "Vapor 130 of 130"
+}

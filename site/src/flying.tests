@@ -124,3 +124,30 @@ test "the cloud moves with the wind while it blows" {
   expect is_cloud(tab.color_at(canvas, (100.0 + tick / 0.3) * scale, (58.0 - tick / 7.5) * scale))
   expect not is_cloud(tab.color_at(canvas, 100.0 * scale, 58.0 * scale))
 }
+
+test "each star has its own remark, and the first opens the way to the next sky" {
+  set_time_limit(2m)
+  stages: List<(List<List<(Int, Int)>>, Int, Text)> = [
+    ([[(236, 189), (208, 251), (182, 325), (174, 394)]], 10, "“What a curious cloud.”"),
+    (
+      [[(336, 187), (305, 242), (277, 304), (265, 361)]],
+      19,
+      "“Is that cloud trying to say something?”",
+    ),
+    ([[(193, 287), (289, 272)], [(400, 185), (474, 185)]], 28, "“Look, it’s a greeting!”"),
+    (
+      [[(437, 185), (412, 234), (385, 285), (370, 331)], [(330, 341), (414, 325)]],
+      41,
+      "“They wrote it just for us!”",
+    ),
+  ]
+
+  tab = open_game()
+  for (strokes, points, remark) in stages {
+    for stroke in strokes { draw(tab, stroke) }
+    blow(tab)
+    expect sum(tab).ends_with("= {points}") and tab.texts(css(".remark")) == [remark]
+    expect tab.is_visible("On to Crosswind") == (points > 10)
+    tab.click("Touch up")
+  }
+}

@@ -1,5 +1,8 @@
 // Nothing that the player has drawn is lost, unless they take it away themselves.
-import test_tabs { BrowserTab, wait }
+import json
+import test_tabs { BrowserTab, css, wait }
+import ./rules/sky { Spot }
+import ./player { slot }
 import ./player { blow, canvas, draw, draw_stem, draw_strays, open_game, open_sky, sum, vapor }
 
 with test_tabs
@@ -128,4 +131,48 @@ test "two windows in one puzzle work on the same drawing" {
   expect vapor(one) == "Vapor 104 of 130" and vapor(other) == "Vapor 104 of 130"
   one.reload()
   expect vapor(one) == "Vapor 104 of 130"
+}
+
+test "a drawing that can't be saved stays on the easel, and is saved once there's room" {
+  tab = open_game()
+  tab.set_storage_full(true)
+  draw_stem(tab)
+  wait(3s)
+  expect tab.has_text(css("body"), "Your changes couldn't be saved on this device.")
+  expect vapor(tab) == "Vapor 107 of 130" and tab.is_enabled("Undo")
+  open_sky(tab, "Thermal")
+  open_sky(tab, "First Light")
+  expect vapor(tab) == "Vapor 107 of 130"
+
+  tab.set_storage_full(false)
+  draw(tab, [(700, 100)])
+  tab.reload()
+  expect vapor(tab) == "Vapor 106 of 130"
+}
+
+const record = "{slot}.drafts/dawn:HI"
+
+fn open_with_kept(text: Str) -> BrowserTab {
+  tab = open_game()
+  tab.store_file(record, text.bytes)
+  tab.reload()
+  tab
+}
+
+test "a kept drawing with too many puffs is shown as far as the vapor goes, and isn't changed" {
+  too_many = `{"puffs":` + json.encode(List.filled(131, Spot { x: 100, y: 60 })) + `}`
+  tab = open_with_kept(too_many)
+  expect vapor(tab) == "Out of vapor" and tab.is_disabled("Undo")
+  expect tab.stored_file(record)?.text() == too_many
+  blow(tab)
+  expect sum(tab) == "0 of 41 dots − 130 stray puffs = -130"
+}
+
+test "a damaged drawing opens as a blank sky, and is left as it is until another is drawn" {
+  damaged = `{"puffs":[{"x":100,"y":60},{"x":-4,"y":9}]}`
+  tab = open_with_kept(damaged)
+  expect vapor(tab) == "Vapor 130 of 130" and tab.stored_file(record)?.text() == damaged
+  draw_strays(tab)
+  tab.reload()
+  expect vapor(tab) == "Vapor 127 of 130"
 }

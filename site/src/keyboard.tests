@@ -2,7 +2,7 @@ import test_tabs { BrowserTab, css, wait }
 import ./rules/vector { Vector }
 import ./rules/weather { Weather }
 import ./player { canvas, color, colors, draw_strays, is_cloud, move_to, open_game, sum, vapor }
-import ./player { draw, open_sky }
+import ./player { draw, open_sky, slot }
 
 with test_tabs
 
@@ -154,4 +154,18 @@ test "the mark is gone while the mouse has the pen or the wind blows, and comes 
   wait(4s)
   tab.press("t")
   expect is_marked(tab, 300.0, 110.0)
+}
+
+test "the keys stop the pen at the sky's edge, and don't draw while Ctrl is held" {
+  tab = open_game()
+  move_to(tab, 15, 100)
+  tab.focus(canvas)
+  tab.key_down("shift")
+  for _ in 0..5 { tab.press("left") }
+  tab.key_up("shift")
+  kept = `{"puffs":[{"x":15,"y":100},{"x":5,"y":100},{"x":0,"y":100}]}`
+  expect tab.stored_file("{slot}.drafts/dawn:HI")?.text() == kept
+  tab.press("ctrl+shift+down")
+  expect vapor(tab) == "Vapor 127 of 130"
+    and tab.stored_file("{slot}.drafts/dawn:HI")?.text() == kept
 }

@@ -2,7 +2,7 @@ import test_tabs { BrowserTab, css }
 import ./rules/vector { Vector }
 import ./rules/weather { Puzzle, Weather }
 import ./player { blow, canvas, colors, draw, draw_stem, draw_strays, draw_traced_strokes }
-import ./player { open_game, open_sky, sum }
+import ./player { open_game, open_sky, sum, vapor }
 
 with test_tabs
 
@@ -62,4 +62,54 @@ test "the crosses are the last flight's, and stay while its drawing is being wor
   blow(tab)
   tab.click("Try again")
   expect crossed(tab, dots).is_empty()
+}
+
+test "the crosses outlast Clear, but not another window's drawing or a reload" {
+  set_time_limit(2m)
+  dots = Weather.dawn.puzzle().level.dots
+  tab = open_game()
+  draw_stem(tab)
+  blow(tab)
+  for label in ["Touch up", "Clear"] { tab.click(label) }
+  expect tab.texts(css(".missed")) == ["Red crosses mark what your last flight missed: 31 dots."]
+  tab.click("Undo")
+
+  draw_strays(open_game())
+  expect vapor(tab) == "Vapor 104 of 130" and tab.is_disabled("Undo")
+  expect crossed(tab, dots).is_empty() and tab.count(css(".missed")) == 0
+  blow(tab)
+  tab.click("Touch up")
+  expect crossed(tab, dots).size == 31 and tab.has_text(css(".missed"), ": 31 dots.")
+  tab.reload()
+  expect crossed(tab, dots).is_empty() and tab.count(css(".missed")) == 0
+  expect vapor(tab) == "Vapor 104 of 130"
+}
+
+fn tool(tab: BrowserTab) -> Text { tab.texts(css("[aria-pressed=true]")).join("") }
+
+test "the eraser stays in hand after Touch up and Improve, but not after a look at another sky" {
+  tab = open_game()
+  draw_stem(tab)
+  tab.click("Erase")
+  blow(tab)
+  for label in ["Touch up", "Improve"] {
+    tab.click(label)
+    expect tool(tab) == "Erase"
+  }
+
+  for title in ["Thermal", "First Light"] {
+    open_sky(tab, title)
+    expect tool(tab) == "Draw"
+  }
+
+  expect vapor(tab) == "Vapor 107 of 130"
+}
+
+test "Try again hands back the pen" {
+  tab = open_game()
+  draw_stem(tab)
+  tab.click("Erase")
+  blow(tab)
+  tab.click("Try again")
+  expect tool(tab) == "Draw"
 }

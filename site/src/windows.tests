@@ -112,7 +112,7 @@ test "a flight isn't disturbed by a newer drawing, and no way out of it loses th
   if way_out == "Crosswind" { open_sky(tab, way_out) } else { tab.click(way_out) }
   open_sky(tab, "First Light")
   if way_out == "Improve" {
-    expect vapor(tab) == "Vapor 107 of 130"
+    expect vapor(tab) == "Vapor 107 of 130" and tab.has_text(css(".missed"), ": 31 dots.")
     tab.click("Undo")
   } else {
     expect tab.count(css(".missed")) == 0
