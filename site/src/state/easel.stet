@@ -1,4 +1,4 @@
-// The drawing that's in progress, and the hand that's making it.
+// The drawing that's in progress.
 import extra/undo
 import widgets/toasts
 import ./drafts
@@ -10,15 +10,11 @@ import ../rules/weather { Puzzle, Weather }
 
 pub type Tool = pen | eraser
 
-// `hand` is the pointer that began the stroke, so that a second finger can't take it over.
-data Stroke { hand: Int, tool: Tool, pen: Pen, before: Draft }
+data Stroke { tool: Tool, pen: Pen, before: Draft }
 
 data Sheet { draft: Draft, history: undo.History<Draft> }
 
 pub var draft = Draft(Weather.dawn.vapor)
-pub var tool = Tool.pen
-pub var pointer: Vector? = none
-pub var last_hand: Int? = none
 
 var stroke: Stroke? = none
 var history = undo.History<Draft>.new()
@@ -84,25 +80,13 @@ task warn_of_refusal {
   toasts.show("Your drawing couldn’t be saved on this device.", kind: :warning)
 }
 
-pub fn choose(next: Tool) { @tool = next }
-
-fn is_held_by_another(hand: Int) -> Bool { @stroke is some(held) and held.hand != hand }
-
-pub fn press(hand: Int, at: Vector) {
-  if is_held_by_another(hand) { return }
-
+pub fn begin_stroke(tool: Tool, at: Vector) {
   finish_stroke()
-  @pointer = at
-  @last_hand = hand
-  @stroke = Stroke { hand, tool: @tool, pen: Pen(at), before: @draft }
-  apply(@tool, [at])
+  @stroke = Stroke { tool, pen: Pen(at), before: @draft }
+  apply(tool, [at])
 }
 
-pub fn move_to(hand: Int, at: Vector) {
-  if is_held_by_another(hand) { return }
-
-  @pointer = at
-  @last_hand = hand
+pub fn extend_stroke(at: Vector) {
   var held = @stroke else return
   apply(held.tool, held.pen.move_to(at))
   @stroke = held
@@ -115,18 +99,8 @@ fn apply(used: Tool, points: [Vector]) {
   }
 }
 
-pub fn lift(hand: Int) {
-  if @stroke?.hand == hand { finish_stroke() }
-}
-
-// The browser has taken the touch for something else, so it wasn't meant as a stroke.
-pub fn abandon(hand: Int) {
-  if @stroke?.hand != hand { return }
+pub fn abandon_stroke() {
   if @stroke.take() is some(held) { @draft = held.before }
-}
-
-pub fn leave(hand: Int) {
-  if not is_held_by_another(hand) { @pointer = none }
 }
 
 // Whatever else changes the draft calls this first, since a key can be pressed in mid-stroke.
@@ -167,5 +141,4 @@ pub fn turn_to(puzzle: Puzzle) {
   sheet = @shelf.swap_remove(@puzzle_key) else blank
   @draft = sheet.draft
   @history = sheet.history
-  @tool = :pen
 }

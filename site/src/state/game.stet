@@ -2,6 +2,7 @@
 import ./choices
 import ./easel
 import ./journal
+import ./pointer
 import ../rules/attempt { Attempt, fly }
 import ../rules/choice { Choice }
 import ../rules/flight { Flight }
@@ -49,6 +50,7 @@ pub fn open(next: Puzzle) {
   if next.key() == @puzzle.key() { return }
 
   easel.turn_to(next)
+  pointer.choose(:pen)
   @puzzle = next
   back_to_drawing()
 }
@@ -114,7 +116,7 @@ pub fn back_to_drawing() {
 pub fn start_afresh() {
   _ = @touching_up.swap_remove(@puzzle.key())
   back_to_drawing()
-  easel.choose(:pen)
+  pointer.choose(:pen)
 
   // If there's a newer drawing, it's about to take the flown one's place, and mustn't be cleared.
   if not easel.is_outdated { easel.clear() }

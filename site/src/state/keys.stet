@@ -2,6 +2,7 @@
 import widgets/shortcuts { Command }
 import ./easel
 import ./game
+import ./pointer
 import ../rules/sky
 import ../rules/vector { Vector }
 
@@ -16,13 +17,13 @@ pub const commands: List<Command<Order>> = [
   Command { id: Order.undo, label: "Undo", keys: "mod+z" },
 ]
 
-// The arrow keys count as a pointer of their own, with an id that no real one has.
+// The arrow keys count as a hand of their own, with an id that no mouse or finger has.
 const hand = -99
 const stride = 10.0
 
 var listener = shortcuts.Listener()
 
-pub live are_steering = easel.last_hand == hand
+pub live are_steering = pointer.last_hand == hand
 
 pub fn press(event: KeyEvent) {
   order = @listener.press(event, commands) else return
@@ -30,8 +31,8 @@ pub fn press(event: KeyEvent) {
     :blow => game.release()
     :touch_up => if game.has_landed { game.back_to_drawing() }
     :try_again => if game.has_landed { game.start_afresh() }
-    :draw => easel.choose(:pen)
-    :erase => easel.choose(:eraser)
+    :draw => pointer.choose(:pen)
+    :erase => pointer.choose(:eraser)
     :undo => if game.is_drawing { easel.undo_stroke() }
   }
 }
@@ -51,10 +52,10 @@ pub fn steer(event: KeyEvent) {
 
   event.prevent_default()
   corner = Vector { x: F64(sky.width), y: F64(sky.height) }
-  from = easel.pointer else (corner / 2.0)
+  from = pointer.place else (corner / 2.0)
   to = from + step * stride
-  if not event.shift { lift() } else if not easel.is_stroking { easel.press(hand, from) }
-  easel.move_to(hand, Vector { x: to.x.clamp(0.0, corner.x), y: to.y.clamp(0.0, corner.y) })
+  if not event.shift { lift() } else if not easel.is_stroking { pointer.press(hand, from) }
+  pointer.move_to(hand, Vector { x: to.x.clamp(0.0, corner.x), y: to.y.clamp(0.0, corner.y) })
 }
 
-pub fn lift() { easel.lift(hand) }
+pub fn lift() { pointer.lift(hand) }

@@ -19,6 +19,7 @@ import ../state/game
 import ../state/hints
 import ../state/keys
 import ../state/motion
+import ../state/pointer
 
 // Ghosts fade back once the wind is blowing, so that they don't crowd the greeting.
 const ghosts_in_flight = 0.4
@@ -72,8 +73,8 @@ fn paint_drawing(brush: Brush, ghost_layer: GhostLayer) {
   marks.dots(brush, game.puzzle.level.dots)
   marks.missed(brush, game.missed_dots)
   marks.extras(brush, hints.extras)
-  at = easel.pointer else return
-  match easel.tool {
+  at = pointer.place else return
+  match pointer.tool {
     :pen => if Spot.near(at) is some(spot) { feather.paint(brush, game.puzzle, spot) }
     :eraser => marks.eraser(brush, at)
   }

@@ -3,9 +3,9 @@ import browser
 import ./scene
 import ../rules/sky
 import ../rules/vector { Vector }
-import ../state/easel
 import ../state/game
 import ../state/keys
+import ../state/pointer
 import ../state/presses
 
 pub view Stage() {
@@ -20,13 +20,13 @@ pub view Stage() {
     on.mount={await scene.animate(element)}
     on.pointerdown={
       if event.button == 0 and game.is_drawing and not presses.is_second_half(event) {
-        easel.press(event.id, position(event))
+        pointer.press(event.id, position(event))
       }
     }
-    on.pointermove={easel.move_to(event.id, position(event))}
-    on.pointerup={easel.lift(event.id)}
-    on.pointercancel={easel.abandon(event.id)}
-    on.pointerleave={easel.leave(event.id)}
+    on.pointermove={pointer.move_to(event.id, position(event))}
+    on.pointerup={pointer.lift(event.id)}
+    on.pointercancel={pointer.abandon(event.id)}
+    on.pointerleave={pointer.leave(event.id)}
     on.keydown={keys.steer(event)}
     on.keyup={if event.key == "Shift" { keys.lift() }}
     on.blur={keys.lift()}

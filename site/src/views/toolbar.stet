@@ -2,6 +2,7 @@
 import icons { Icon }
 import ../state/easel
 import ../state/game
+import ../state/pointer
 
 pub view Toolbar() {
   <div class="toolbar">
@@ -31,10 +32,10 @@ pub view Toolbar() {
 view Tools() {
   <fieldset class="tools" aria-label="Tools" disabled={not game.is_drawing}>
     <div class="segmented">
-      <button aria-pressed={easel.tool == :pen} on.click={easel.choose(:pen)}>
+      <button aria-pressed={pointer.tool == :pen} on.click={pointer.choose(:pen)}>
         <Icon name={icons.brush}/><span class="words">"Draw"</span>
       </button>
-      <button aria-pressed={easel.tool == :eraser} on.click={easel.choose(:eraser)}>
+      <button aria-pressed={pointer.tool == :eraser} on.click={pointer.choose(:eraser)}>
         <Icon name={icons.eraser}/><span class="words">"Erase"</span>
       </button>
     </div>
