@@ -13,6 +13,13 @@ pub fn Draft.new(vapor: Size) -> Draft {
   Draft { vapor, puffs: [] }
 }
 
+// A drawing that was made before, as far as the vapor goes.
+pub fn Draft.of(puffs: [Spot], vapor: Size) -> Draft {
+  claim result.vapor == vapor and result.puffs == puffs[..min(puffs.size, vapor)]
+
+  Draft { vapor, puffs: puffs[..min(puffs.size, vapor)] }
+}
+
 pub fn Draft.vapor_left(self) -> Size {
   claim result + @puffs.size == @vapor
 

@@ -30,7 +30,7 @@ pub fn Spot.near(point: Vector) -> Spot? {
 }
 
 pub fn Spot.point(self) -> Vector {
-  // So a drawing that's put back on the easel is the same drawing.
+  // Nothing is lost in going from a pixel to its point.
   claim Spot.near(result) == self
 
   Vector { x: F64(@x), y: F64(@y) }

@@ -1,6 +1,7 @@
 // Follows the mouse, the fingers and the arrow keys over the sky. Each is a *hand*, with an id of
 // its own. A stroke belongs to the hand that began it, so that a second finger can't take it over.
-import ./easel { Tool }
+import ./easel
+import ../rules/sheet { Tool }
 import ../rules/vector { Vector }
 
 pub var tool = Tool.pen
