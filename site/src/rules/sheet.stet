@@ -1,5 +1,6 @@
 // One puzzle's work: the drawing, the stroke that's being added, and the steps of Undo.
 import extra/undo
+import ./attempt { Attempt }
 import ./draft { Draft }
 import ./pen { Pen }
 import ./sky { Spot }
@@ -13,6 +14,8 @@ pub type Sheet {
   pub readonly draft: Draft,
   // The kept drawing, as this sheet last took it in or was saved. It's none until that has loaded.
   pub readonly last_kept: List<Spot>? = none,
+  // The last flight, for as long as the dots that it missed have red crosses.
+  pub readonly crossed_flight: Attempt? = none,
   stroke: Stroke? = none,
   history: undo.History<Draft>,
 }
@@ -87,3 +90,7 @@ pub fn Sheet.replace_with(edit self, kept: [Spot]) {
 }
 
 pub fn Sheet.note_saved(edit self) { @last_kept = @draft.puffs }
+
+pub fn Sheet.cross_misses_of(edit self, flight: Attempt) { @crossed_flight = flight }
+
+pub fn Sheet.drop_crosses(edit self) { @crossed_flight = none }

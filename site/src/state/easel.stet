@@ -1,6 +1,10 @@
-// The drawing that's in progress.
+// The easel holds the open puzzle's sheet, and this file decides when its drawing is saved or
+// replaced. It's saved after each change that the player makes. It takes in the kept drawing when
+// that first loads, and is replaced whenever another window keeps a newer one.
 import widgets/toasts
 import ./drafts
+import ./game
+import ../rules/attempt { Attempt }
 import ../rules/sheet { Sheet, Tool }
 import ../rules/sky { Spot }
 import ../rules/vector { Vector }
@@ -15,25 +19,45 @@ var shelf = Map<Text, Sheet>()
 var was_save_skipped = false
 
 pub live draft = @sheet.draft
+pub live crossed_flight = @sheet.crossed_flight
 pub live is_stroking = @sheet.is_stroking()
 pub live can_undo = @sheet.can_undo()
 
 live kept = drafts.puffs_of(@puzzle_key)
 
-pub live can_resume = drafts.have_loaded and not @is_stroking and @sheet.last_kept != @kept
+// What the sheet has yet to take in. A stroke that's under way hears nothing until it's finished.
+type News = nothing | first_load | newer_drawing
 
-// Another window has kept a newer drawing than this sheet's.
-pub live is_outdated = @can_resume and @sheet.last_kept is not none
-
-// The sheet takes the drawing that was last kept, on an earlier visit or by another window.
-pub fn resume() {
-  if @is_outdated {
-    @sheet.replace_with(@kept)
-  } else if @can_resume {
-    was_untouched = @sheet.is_untouched()
-    @sheet.load(@kept)
-    if not was_untouched { save() }
+live news: News = if @is_stroking or not drafts.have_loaded {
+  :nothing
+} else {
+  match @sheet.last_kept {
+    none => :first_load
+    some(last_kept) => if last_kept == @kept { :nothing } else { :newer_drawing }
   }
+}
+
+// This waits out a flight, or Try again would clear a kept drawing that the player hasn't seen.
+task follow_kept_drawing {
+  loop {
+    await until game.is_drawing and @news != :nothing
+    match @news {
+      :nothing => {}
+      :first_load => load()
+      :newer_drawing => show_newer_drawing()
+    }
+  }
+}
+
+fn load() {
+  was_untouched = @sheet.is_untouched()
+  @sheet.load(@kept)
+  if not was_untouched { save() }
+}
+
+fn show_newer_drawing() {
+  @sheet.drop_crosses()
+  @sheet.replace_with(@kept)
 }
 
 // Nothing is saved over a drawing that the sheet hasn't seen: one that has yet to load, or a newer
@@ -72,12 +96,27 @@ pub fn undo_stroke() {
 
 pub fn clear() { redraw([]) }
 
-pub fn redraw(puffs: [Spot]) {
+// Try again clears the drawing that was flown, but never a newer one.
+pub fn try_again() {
+  if @news == :newer_drawing { show_newer_drawing() } else { start_from([]) }
+}
+
+// This is Improve. The crosses belong to the drawing that was flown, so they go with any other.
+pub fn start_from(puffs: [Spot]) {
+  if @crossed_flight?.puffs != puffs { @sheet.drop_crosses() }
+  redraw(puffs)
+}
+
+fn redraw(puffs: [Spot]) {
   finish_stroke()
-  if @is_outdated { resume() }
+
+  // A newer drawing is taken in first, so that Undo brings it back.
+  if @news == :newer_drawing { @sheet.replace_with(@kept) }
   @sheet.redraw(puffs)
   save()
 }
+
+pub fn cross_misses_of(flight: Attempt) { @sheet.cross_misses_of(flight) }
 
 // Shelves the sheet that's on the easel, and takes down this puzzle's.
 pub fn turn_to(puzzle: Puzzle) {

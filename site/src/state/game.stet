@@ -23,9 +23,6 @@ pub var phase = Phase.drawing
 // The moment that's on show. It has no say in the score, which was settled at the launch.
 pub var tick = 0.0
 
-// Each puzzle's last flight, for as long as that's the drawing which the player is working on.
-var touching_up = Map<Text, Attempt>()
-
 pub live arrival = @puzzle.level.forecast.arrival
 pub live logbook = journal.logbook_of(@puzzle)
 pub live best = fly(@puzzle.level, @logbook.best)
@@ -37,7 +34,7 @@ pub live looping: Attempt? = match @best {
   none => none
 }
 
-pub live missed_dots = match @touching_up.get(@puzzle.key()) {
+pub live crossed_dots = match easel.crossed_flight {
   some(flown) => score.missed_dots(@puzzle.level.dots, flown.landings)
   none => []
 }
@@ -53,15 +50,6 @@ pub fn open(next: Puzzle) {
   pointer.choose(:pen)
   @puzzle = next
   back_to_drawing()
-}
-
-// This waits out a flight, or Try again would clear a kept drawing that the player hasn't seen.
-task resume_drawing {
-  loop {
-    await until @is_drawing and easel.can_resume
-    if easel.is_outdated { _ = @touching_up.swap_remove(@puzzle.key()) }
-    easel.resume()
-  }
 }
 
 pub fn release() {
@@ -91,7 +79,7 @@ fn land() {
   is_high_score = @best.map(best => launch.attempt.points() > best.points()) else true
   if is_high_score { end_choice() }
   journal.record(@puzzle, launch.attempt.puffs)
-  @touching_up[@puzzle.key()] = launch.attempt
+  easel.cross_misses_of(launch.attempt)
   @phase = :landed(launch)
 }
 
@@ -113,18 +101,14 @@ pub fn back_to_drawing() {
   @tick = 0.0
 }
 
-pub fn start_afresh() {
-  _ = @touching_up.swap_remove(@puzzle.key())
+pub fn try_again() {
   back_to_drawing()
   pointer.choose(:pen)
-
-  // If there's a newer drawing, it's about to take the flown one's place, and mustn't be cleared.
-  if not easel.is_outdated { easel.clear() }
+  easel.try_again()
 }
 
-pub fn return_to_looping() {
+pub fn improve() {
   puffs = @looping?.puffs else return
-  if @touching_up.get(@puzzle.key())?.puffs != puffs { _ = @touching_up.swap_remove(@puzzle.key()) }
   back_to_drawing()
-  easel.redraw(puffs)
+  easel.start_from(puffs)
 }

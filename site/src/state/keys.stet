@@ -30,7 +30,7 @@ pub fn press(event: KeyEvent) {
   match order {
     :blow => game.release()
     :touch_up => if game.has_landed { game.back_to_drawing() }
-    :try_again => if game.has_landed { game.start_afresh() }
+    :try_again => if game.has_landed { game.try_again() }
     :draw => pointer.choose(:pen)
     :erase => pointer.choose(:eraser)
     :undo => if game.is_drawing { easel.undo_stroke() }

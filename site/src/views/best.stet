@@ -40,7 +40,7 @@ view Result(best: Attempt, looping: Attempt) {
     <button id="watch" on.click={@is_watching = true}>
       <Icon name={icons.expand}/>"Watch and share"
     </button>
-    <button disabled={game.is_flying} on.click={game.return_to_looping()}>
+    <button disabled={game.is_flying} on.click={game.improve()}>
       <Icon name={icons.pencil}/>"Improve"
     </button>
   </div>

@@ -34,10 +34,10 @@ pub view Briefing() {
       <p>"Here the feather shows only {weather.sight}% of the flight."</p>
     }
     if not hints.extras.is_empty() { <p>"Add one more puff in each pink ring."</p> }
-    if game.is_drawing and not game.missed_dots.is_empty() {
+    if game.is_drawing and not game.crossed_dots.is_empty() {
       <p class="missed">
         "Red crosses mark what your last flight missed: "
-        "{game.missed_dots.size.with_noun("dot", "dots")}."
+        "{game.crossed_dots.size.with_noun("dot", "dots")}."
       </p>
     }
     <ul class="goals" aria-label="Points for each star">

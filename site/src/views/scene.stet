@@ -71,7 +71,7 @@ fn paint_drawing(brush: Brush, ghost_layer: GhostLayer) {
   // Ghosts go on top here, so that a drawing that's being touched up shows which puffs strayed.
   ghost_layer.show(brush)
   marks.dots(brush, game.puzzle.level.dots)
-  marks.missed(brush, game.missed_dots)
+  marks.missed(brush, game.crossed_dots)
   marks.extras(brush, hints.extras)
   at = pointer.place else return
   match pointer.tool {

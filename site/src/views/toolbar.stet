@@ -18,7 +18,7 @@ pub view Toolbar() {
       class="primary go"
       aria-disabled={game.is_flying}
       disabled={easel.draft.puffs.is_empty()}
-      on.click={if game.has_landed { game.start_afresh() } else { game.release() }}
+      on.click={if game.has_landed { game.try_again() } else { game.release() }}
     >
       match game.phase {
         :drawing => { <Icon name={icons.wind}/>"Let the wind blow" }
