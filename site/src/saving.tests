@@ -99,7 +99,7 @@ test "a best that couldn't be saved isn't dropped when another window saves" {
 // The points of a sky's best, going by the saved journal and not by what a window shows.
 fn saved_best(tab: BrowserTab, weather: Weather) -> Int? {
   saved = try journal.read(try tab.stored(:local, slot))
-  fly(weather.puzzle().level, saved.logbook_of(weather.puzzle()).best)?.points()
+  fly(weather.puzzle().level, saved.logbook_at(weather.puzzle().key()).best)?.points()
 }
 
 // Along the top of any sky, each puff is a stray.

@@ -63,6 +63,14 @@ pub fn fly(level: Level, puffs: [Spot]) -> Attempt? {
 
 pub fn Attempt.points(self) -> Int { @score.points() }
 
+// A tie doesn't beat the best, and any flight does if there's none.
+pub fn Attempt.beats(self, best: read Attempt?) -> Bool {
+  claim result == if best is some(held) { @score.points() > held.score.points() } else { true }
+
+  held = best else return true
+  @points() > held.points()
+}
+
 // Given where each puff is at some moment, these pick out the ones that end up astray, or don't.
 pub fn Attempt.strays_among(self, places: [Vector]) -> List<Vector> {
   require places.size == @puffs.size

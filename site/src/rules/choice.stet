@@ -48,7 +48,7 @@ pub proof fn lasts_until_a_high_score(
 ) {
   require can_fly(level, chosen.puffs)
   claim if fly(level, logbook.best) is some(best) and fly(level, next) is some(flown) {
-    fly(level, recorded(logbook, level, next).best) is some(later)
+    fly(level, logbook.recorded(level, next).best) is some(later)
       and if flown.points() > best.points() {
         looping(level, later, Choice(chosen, best)).puffs == next
       } else {
@@ -56,10 +56,4 @@ pub proof fn lasts_until_a_high_score(
           and later.puffs == best.puffs
       }
   }
-}
-
-// A claim can't call a method that edits, so this stands in for it.
-fn recorded(take logbook: Logbook, level: Level, puffs: [Spot]) -> Logbook {
-  logbook.record(level, puffs)
-  logbook
 }

@@ -9,16 +9,14 @@ pub Journal is Json
 
 pub fn Journal.new() -> Journal { Journal {} }
 
-pub fn Journal.logbook_of(self, puzzle: Puzzle) -> Logbook {
-  claim if @logbooks.get(puzzle.key()) is some(logbook) { result == logbook }
-  claim if not @logbooks.has(puzzle.key()) {
+pub fn Journal.logbook_at(self, key: Str) -> Logbook {
+  claim if @logbooks.get(key) is some(logbook) { result == logbook }
+  claim if not @logbooks.has(key) {
     result.best.is_empty() and result.recent.is_empty() and result.flights == 0
   }
 
-  @logbook_at(puzzle.key())
+  @logbooks.get(key) else Logbook()
 }
-
-pub fn Journal.logbook_at(self, key: Str) -> Logbook { @logbooks.get(key) else Logbook() }
 
 pub fn Journal.keys_with_a_best(self) -> List<Text> {
   claim every key: Text { result.has(key) == not @logbook_at(key).best.is_empty() }
@@ -32,7 +30,7 @@ pub fn Journal.keys_with_a_best(self) -> List<Text> {
 }
 
 pub fn Journal.record(edit self, puzzle: Puzzle, puffs: [Spot]) {
-  claim @logbook_of(puzzle) == recorded(old @logbook_of(puzzle), puzzle, puffs)
+  claim @logbook_at(puzzle.key()) == (old @logbook_at(puzzle.key())).recorded(puzzle.level, puffs)
 
   // A flight in one puzzle leaves the logbooks of all the others as they were.
   claim every key: Text {
@@ -42,20 +40,15 @@ pub fn Journal.record(edit self, puzzle: Puzzle, puffs: [Spot]) {
   @logbooks.get_or_insert(puzzle.key(), Logbook()).record(puzzle.level, puffs)
 }
 
-// A claim can't call a method that edits, so this stands in for it.
-fn recorded(take logbook: Logbook, puzzle: Puzzle, puffs: [Spot]) -> Logbook {
-  logbook.record(puzzle.level, puffs)
-  logbook
-}
-
 // Takes in a logbook that couldn't be saved, without losing a best that has been saved since.
 pub fn Journal.take_in(edit self, puzzle: Puzzle, unsaved: Logbook) {
-  claim @logbook_of(puzzle) == unsaved.restored(puzzle.level, old @logbook_of(puzzle).best)
+  claim @logbook_at(puzzle.key())
+    == unsaved.restored(puzzle.level, old @logbook_at(puzzle.key()).best)
   claim every key: Text {
     key == puzzle.key() or @logbooks.get(key) == (old @logbooks).get(key)
   }
 
-  @logbooks[puzzle.key()] = unsaved.restored(puzzle.level, @logbook_of(puzzle).best)
+  @logbooks[puzzle.key()] = unsaved.restored(puzzle.level, @logbook_at(puzzle.key()).best)
 }
 
 // This is none only if no logbooks can be made out in the text.

@@ -1,8 +1,8 @@
 import ./fixtures { spots }
 import ./weather { Weather }
 
-const first_light = Weather.dawn.puzzle()
-const thermal = Weather.noon.puzzle()
+const first_light = Weather.dawn.puzzle().key()
+const thermal = Weather.noon.puzzle().key()
 
 // A journal as the first release saved it, with this for Thermal's logbook.
 fn saved_with(logbook: Str) -> Journal {
@@ -16,7 +16,7 @@ fn parts(logbook: Logbook) -> (List<Spot>, List<List<Spot>>, u32) {
 }
 
 fn is_first_light_whole(journal: Journal) -> Bool {
-  parts(journal.logbook_of(first_light)) == (spots([(222, 220)]), [spots([(5, 6)])], 2)
+  parts(journal.logbook_at(first_light)) == (spots([(222, 220)]), [spots([(5, 6)])], 2)
 }
 
 test "a logbook that's damaged in any way doesn't touch another" {
@@ -25,7 +25,7 @@ test "a logbook that's damaged in any way doesn't touch another" {
   )
 
   expect is_first_light_whole(journal)
-  expect journal.logbook_of(thermal) == Logbook()
+  expect journal.logbook_at(thermal) == Logbook()
 }
 
 test "whatever stands in one logbook's place, the others are read" (junk: json.Sample) {
@@ -35,7 +35,7 @@ test "whatever stands in one logbook's place, the others are read" (junk: json.S
 test "a damaged ghost or count doesn't cost a logbook its best" {
   damage = each(`"recent":[[{"x":1001,"y":0}]]`, `"recent":[7]`, `"recent":{}`, `"flights":1e99`)
   journal = saved_with(`{"best":[{"x":1,"y":2}],` + damage + `}`)
-  expect parts(journal.logbook_of(thermal)) == (spots([(1, 2)]), [], 0)
+  expect parts(journal.logbook_at(thermal)) == (spots([(1, 2)]), [], 0)
 }
 
 test "a damaged puff is left out of its drawing, and the rest is kept" {
@@ -45,7 +45,7 @@ test "a damaged puff is left out of its drawing, and the rest is kept" {
     saved_with(`{"best":` + drawing + `,"recent":[[{"x":7,"y":8}],` + drawing + `],"flights":3}`)
 
   kept = spots([(1, 2), (3, 4)])
-  expect parts(journal.logbook_of(thermal)) == (kept, [spots([(7, 8)]), kept], 3)
+  expect parts(journal.logbook_at(thermal)) == (kept, [spots([(7, 8)]), kept], 3)
 }
 
 test "text with no logbooks to make out isn't read" {

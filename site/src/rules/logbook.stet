@@ -1,7 +1,7 @@
 // What's remembered of the attempts at one puzzle. It holds drawings and no scores, since the wind
 // gives a drawing the same score whenever it's asked.
 import json { Json, RawJson }
-import ./attempt { Attempt, can_fly, fly }
+import ./attempt { can_fly, fly }
 import ./level { Level }
 import ./sky { Spot }
 
@@ -51,7 +51,7 @@ pub fn Logbook.record(edit self, level: Level, puffs: [Spot]) {
   claim if can_fly(level, puffs) { @flights == min(old @flights + 1, u32.max_value()) }
 
   attempt = fly(level, puffs) else return
-  if @is_beaten_by(level, attempt) { @best = puffs }
+  if attempt.beats(fly(level, @best)) { @best = puffs }
 
   // A drawing that's flown twice leaves one ghost.
   @recent.retain(earlier => earlier != puffs)
@@ -60,9 +60,10 @@ pub fn Logbook.record(edit self, level: Level, puffs: [Spot]) {
   @flights = @flights.checked_add(1) else @flights
 }
 
-fn Logbook.is_beaten_by(self, level: Level, attempt: Attempt) -> Bool {
-  best = fly(level, @best) else return true
-  attempt.points() > best.points()
+// A claim can't call `record`, since it edits, so this stands in for it.
+pub fn Logbook.recorded(take self, level: Level, puffs: [Spot]) -> Logbook {
+  @record(level, puffs)
+  self
 }
 
 // This logbook with a best that was kept somewhere else, unless its own has beaten that.
@@ -79,7 +80,7 @@ pub fn Logbook.restored(self, level: Level, kept: [Spot]) -> Logbook {
   if kept == @best { return self }
 
   rival = fly(level, kept) else return self
-  if fly(level, @best) is some(own) and own.points() > rival.points() { return self }
+  if fly(level, @best) is some(own) and own.beats(rival) { return self }
   Logbook { ..copy self, best: kept }
 }
 

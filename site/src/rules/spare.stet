@@ -21,7 +21,7 @@ pub proof fn a_key_names_one_drawing(puzzle_key: Str, one: [Spot], other: [Spot]
 // The known spares that can go once this best has its own.
 pub fn needless(level: Level, best: Attempt, known: [List<Spot>]) -> List<List<Spot>> {
   claim every puffs in known {
-    result.has(puffs) == (puffs != best.puffs and not beats(level, puffs, best))
+    result.has(puffs) == (puffs != best.puffs and not scores_more(level, puffs, best))
   }
 
   // Whatever a window takes for its best, it gives up neither that nor a higher score.
@@ -29,9 +29,11 @@ pub fn needless(level: Level, best: Attempt, known: [List<Spot>]) -> List<List<S
     puffs != best.puffs and if fly(level, puffs) is some(lost) { lost.points() <= best.points() }
   }
 
-  known.filter(puffs => puffs != best.puffs and not beats(level, puffs, best))
+  known.filter(puffs => {
+    puffs != best.puffs and not (fly(level, puffs) is some(other) and other.beats(best))
+  })
 }
 
-fn beats(level: Level, puffs: [Spot], best: Attempt) -> Bool {
+spec fn scores_more(level: Level, puffs: [Spot], best: Attempt) -> Bool {
   fly(level, puffs) is some(other) and other.points() > best.points()
 }

@@ -24,7 +24,7 @@ pub var phase = Phase.drawing
 pub var tick = 0.0
 
 pub live arrival = @puzzle.level.forecast.arrival
-pub live logbook = journal.logbook_of(@puzzle)
+pub live logbook = journal.logbook_with_spares(@puzzle)
 pub live best = fly(@puzzle.level, @logbook.best)
 pub live ghosts = @logbook.recent.filter_map(puffs => fly(@puzzle.level, puffs))
 
@@ -76,8 +76,7 @@ task blow {
 
 fn land() {
   :flying(launch) = @phase else return
-  is_high_score = @best.map(best => launch.attempt.points() > best.points()) else true
-  if is_high_score { end_choice() }
+  if launch.attempt.beats(@best) { end_choice() }
   journal.record(@puzzle, launch.attempt.puffs)
   easel.cross_misses_of(launch.attempt)
   @phase = :landed(launch)

@@ -17,20 +17,21 @@ live saved = storage.slot(slot, Journal(), from_text: journal.read)
 // The puzzles that have been flown since the last save that worked.
 var unsaved = Map<Text, Puzzle>()
 
-pub fn logbook_of(puzzle: Puzzle) -> Logbook {
-  @saved.value.logbook_of(puzzle).with_spares(puzzle.level, spares.bests_of(puzzle.key()))
+// Its best is the best of the journal's and the spares, which is the one that the player is shown.
+pub fn logbook_with_spares(puzzle: Puzzle) -> Logbook {
+  logbook_without_spares(puzzle.key()).with_spares(puzzle.level, spares.bests_of(puzzle.key()))
 }
 
-pub fn keys_with_a_best() -> List<Text> { @saved.value.keys_with_a_best() }
+// This is for a greeting that hasn't been traced, since its spares can't be scored until it has.
+pub fn logbook_without_spares(puzzle_key: Str) -> Logbook { @saved.value.logbook_at(puzzle_key) }
 
-// This leaves out the spare, which can't be weighed against the best without the puzzle.
-pub fn logbook_at(puzzle_key: Str) -> Logbook { @saved.value.logbook_at(puzzle_key) }
+pub fn keys_with_a_best() -> List<Text> { @saved.value.keys_with_a_best() }
 
 pub fn record(puzzle: Puzzle, puffs: [Spot]) {
   if @saved.has_failed { catch_up() }
   @saved.change(it => it.record(puzzle, puffs))
   if @saved.has_failed { @unsaved[puzzle.key()] = puzzle } else { @unsaved.clear() }
-  spares.keep(puzzle, logbook_of(puzzle).best)
+  spares.keep(puzzle, logbook_with_spares(puzzle).best)
   warn_if_no_spare()
 }
 
@@ -58,6 +59,6 @@ action warn_if_no_spare() {
 // good so as not to erase it. So the two are joined here.
 fn catch_up() {
   var newest = journal.read(Storage.get(:local, slot) else "") else copy @saved.value
-  for _, puzzle in @unsaved { newest.take_in(puzzle, @saved.value.logbook_of(puzzle)) }
+  for key, puzzle in @unsaved { newest.take_in(puzzle, logbook_without_spares(key)) }
   @saved.set(newest)
 }

@@ -19,7 +19,7 @@ pub view SkyTabs() {
 }
 
 view SkyLabel(weather: Weather) {
-  live best = journal.logbook_of(weather.puzzle()).best
+  live best = journal.logbook_with_spares(weather.puzzle()).best
   live stars = fly(weather.puzzle().level, @best)?.stars else 0
 
   <span class="name">{weather.title}</span>
