@@ -12,8 +12,14 @@ from player import STEM, THREE_PUFFS, WHOLE_HI, new_player
 
 
 def a_window_follows_another_when_local_storage_is_full(first):
+    """This guards state/windows.stet. A drawing, a spare and a choice are each the last thing saved, in turn."""
     first.fill_local_storage()
     second = first.another_window()
+    second.draw_afresh([STEM])
+    first.come_back()
+    first.expect_vapor(107)
+
+    second.come_back()
     second.fly(WHOLE_HI)
     first.come_back()
     first.expect_vapor(40)

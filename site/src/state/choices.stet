@@ -5,6 +5,8 @@ import ./windows
 import ../rules/choice { Choice }
 
 live saved = storage.records<Choice>("written-in-wind.choices")
+
+// Nothing reads this. Declaring it starts the task that tells other windows of each save.
 live herald = windows.herald(@saved.is_saved)
 
 pub fn choice_of(puzzle_key: Str) -> Choice? { @saved.all.get(puzzle_key) }

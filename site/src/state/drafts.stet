@@ -9,6 +9,8 @@ SavedDraft is Json
 
 // Records outlast a crash, and take none of the little room that the journal has.
 live saved = storage.records<SavedDraft>("written-in-wind.drafts")
+
+// Nothing reads this. Declaring it starts the task that tells other windows of each save.
 live herald = windows.herald(@saved.is_saved)
 
 pub live are_refused = @saved.is_unavailable

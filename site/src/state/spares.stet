@@ -15,6 +15,8 @@ Spare is Json
 
 // The usual notice would say that the flight wasn't saved, so state/journal has its own.
 live spares = storage.records<Spare>("written-in-wind.bests", shows_notice: false)
+
+// Nothing reads this. Declaring it starts the task that tells other windows of each save.
 live herald = windows.herald(@spares.is_saved)
 
 pub live are_saved = @spares.is_saved

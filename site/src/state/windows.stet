@@ -1,12 +1,14 @@
 // Has every window read its records again when another has saved one. They do that by themselves,
-// but their news goes through localStorage, and is lost when that's full.
+// but their news goes through localStorage, and is lost when that's full. So it's only then that
+// this file, or a missing herald, makes a difference. One test would notice:
+// `a_window_follows_another_when_local_storage_is_full`, in test/windows.py.
 import browser
 
 const channel_name = "written-in-wind.saves"
 
 var saves = 0
 
-// Each collection of records has one of these.
+// Announces each save of one collection of records. Every collection has to declare one.
 pub helper herald(is_saved: Bool) {
   task announce_saves {
     loop {
@@ -28,7 +30,8 @@ task keep_in_touch {
   }
 }
 
-// A storage event that names no key means that anything may have changed.
+// Records can't be asked to read again, so this fakes the storage event that means "anything may
+// have changed". Stet doesn't document that they heed it, so run that test with each new version.
 action read_again() {
   overlap if running
 
