@@ -1,25 +1,16 @@
-import test_tabs { BrowserTab, css, wait }
-import ./player { blow, color, draw_stem, draw_strays, is_cloud, open_game, open_sky, vapor }
+import test_tabs { css, wait }
+import ./player { best, blow, color, draw_stem, draw_strays, fly_afresh, is_cloud, open_game }
+import ./player { open_sky, vapor }
 
 with test_tabs
 
 const show = css("dialog canvas")
 
-fn best(tab: BrowserTab) -> List<Text> { tab.texts(css(".best .points")) }
-
-// Flies the stem of the H, and then something worse.
-fn fly_twice(tab: BrowserTab) {
-  draw_stem(tab)
-  blow(tab)
-  tab.click("Try again")
-  draw_strays(tab)
-  blow(tab)
-}
-
 test "the best attempt loops, and not the latest" {
   tab = open_game()
   expect tab.is_visible("Like this") and best(tab).is_empty()
-  fly_twice(tab)
+  fly_afresh(tab, draw_stem)
+  fly_afresh(tab, draw_strays)
   expect best(tab) == ["Your best: 10 of 41"]
 
   // A loop takes 8.4 seconds, and is held from 4.4 to 6.9. Each look takes a quarter of a second.
@@ -37,7 +28,8 @@ test "the best attempt loops, and not the latest" {
 
 test "Improve puts the best drawing back on the easel, and Undo takes it off" {
   tab = open_game()
-  fly_twice(tab)
+  fly_afresh(tab, draw_stem)
+  fly_afresh(tab, draw_strays)
   tab.click("Improve")
   expect vapor(tab) == "Vapor 107 of 130" and tab.is_visible("Tick 0")
   tab.click("Undo")

@@ -3,29 +3,18 @@ import test_tabs { BrowserTab, css, open_tab, wait }
 import ./rules/postcard
 import ./rules/sky { Spot }
 import ./rules/weather { Puzzle }
-import ./player { blow, color, draw, draw_hi, draw_stem, draw_strays, is_cloud, open_game }
-import ./player { open_sky, shared_address, slot, sum, vapor }
+import ./player { blow, color, draw, draw_hi, draw_other_stem, draw_stem, draw_strays, fly_afresh }
+import ./player { ghosts, is_cloud, open_game, open_sky, shared_address, slot, vapor }
 
 with test_tabs
 
 const use = "Use this one"
 const use_best = "Use my best"
 
-// In First Light, A has 23 puffs and B has 21. Each scores 10.
-fn draw_a(tab: BrowserTab) { draw_stem(tab) }
-
-fn draw_b(tab: BrowserTab) {
-  draw_stroke_of_b(tab)
+// In First Light, this ties with `draw_stem`, at 10. It has 21 puffs, where that has 23.
+fn draw_tie(tab: BrowserTab) {
+  draw_other_stem(tab)
   draw(tab, [(174, 394)])
-}
-
-fn draw_stroke_of_b(tab: BrowserTab) { draw(tab, [(336, 187), (305, 242), (277, 304), (265, 361)]) }
-
-fn fly_afresh(tab: BrowserTab, drawing: fn(BrowserTab)) {
-  if sum(tab) != "" { tab.click("Try again") }
-  if tab.is_enabled("Clear") { tab.click("Clear") }
-  drawing(tab)
-  blow(tab)
 }
 
 fn copied_link(tab: BrowserTab) -> Text {
@@ -42,13 +31,11 @@ fn puffs_in(link: Str) -> List<Spot> {
 
 fn shared(tab: BrowserTab) -> List<Spot> { puffs_in(copied_link(tab)) }
 
-fn ghosts(tab: BrowserTab) -> List<Text> { tab.texts(css(".ghosts ol li")) }
-
-// The best is A, and B has been chosen.
-fn open_with_b_chosen() -> BrowserTab {
+// The best is the stem, and the drawing that ties with it has been chosen.
+fn open_with_tie_chosen() -> BrowserTab {
   tab = open_game()
-  fly_afresh(tab, draw_a)
-  fly_afresh(tab, draw_b)
+  fly_afresh(tab, draw_stem)
+  fly_afresh(tab, draw_tie)
   tab.click(use)
   tab
 }
@@ -57,10 +44,10 @@ test "a tie is offered, and is what's sent only once it's chosen" {
   set_time_limit(3m)
   tab = open_game()
   expect not tab.is_visible(use)
-  fly_afresh(tab, draw_a)
+  fly_afresh(tab, draw_stem)
   first_link = copied_link(tab)
   expect not tab.is_visible(use) and puffs_in(first_link).size == 23
-  fly_afresh(tab, draw_b)
+  fly_afresh(tab, draw_tie)
   expect tab.is_visible(use) and copied_link(tab) == first_link
 
   tab.click(use)
@@ -78,10 +65,10 @@ test "a tie is offered, and is what's sent only once it's chosen" {
 
 test "a choice outlasts a reload, and is what Improve brings back" {
   set_time_limit(2m)
-  tab = open_with_b_chosen()
-  b = shared(tab)
+  tab = open_with_tie_chosen()
+  chosen = shared(tab)
   tab.reload()
-  expect shared(tab) == b and b.size == 21
+  expect shared(tab) == chosen and chosen.size == 21
   for label in ["Clear", "Improve"] { tab.click(label) }
   expect vapor(tab) == "Vapor 109 of 130"
   blow(tab)
@@ -90,8 +77,8 @@ test "a choice outlasts a reload, and is what Improve brings back" {
 
 test "flying the best again leaves the choice, until that's chosen in its turn" {
   set_time_limit(2m)
-  tab = open_with_b_chosen()
-  fly_afresh(tab, draw_a)
+  tab = open_with_tie_chosen()
+  fly_afresh(tab, draw_stem)
   expect shared(tab).size == 21
   tab.click(use)
   expect shared(tab).size == 23 and not tab.is_visible(use)
@@ -101,10 +88,10 @@ test "flying the best again leaves the choice, until that's chosen in its turn" 
 
 test "a new high score takes over from a choice" {
   set_time_limit(2m)
-  tab = open_with_b_chosen()
+  tab = open_with_tie_chosen()
   fly_afresh(tab, it => {
-    draw_a(it)
-    draw_stroke_of_b(it)
+    draw_stem(it)
+    draw_other_stem(it)
   })
 
   expect ghosts(tab)[0] == "19" and not tab.is_visible(use) and shared(tab).size == 43
@@ -114,7 +101,7 @@ test "a new high score takes over from a choice" {
 
 test "a choice outlasts its ghost" {
   set_time_limit(3m)
-  tab = open_with_b_chosen()
+  tab = open_with_tie_chosen()
   for x in 100..=150 by 10 { fly_afresh(tab, it => draw(it, [(x, 60)])) }
   tab.reload()
   expect ghosts(tab) == ["-1", "-1", "-1", "-1", "-1"] and shared(tab).size == 21
@@ -124,8 +111,8 @@ test "the focus goes on to Watch and share, from a key or a finger" {
   set_time_limit(2m)
   tab = open_game(has_touch: true)
   tab.resize(390, 800)
-  fly_afresh(tab, draw_a)
-  fly_afresh(tab, draw_b)
+  fly_afresh(tab, draw_stem)
+  fly_afresh(tab, draw_tie)
   tab.focus("Try again")
   tab.press("tab")
   expect tab.is_focused(use) and not tab.overflows_horizontally(css("html"))
@@ -133,7 +120,7 @@ test "the focus goes on to Watch and share, from a key or a finger" {
   expect tab.is_focused("Watch and share") and tab.count(css("dialog")) == 0
   expect shared(tab).size == 21
 
-  fly_afresh(tab, draw_a)
+  fly_afresh(tab, draw_stem)
   tab.tap(use)
   expect tab.is_focused("Watch and share") and shared(tab).size == 23
 }
@@ -178,7 +165,7 @@ test "a worse flight can loop, and choosing it changes no score, ghost, hint or 
   expect vapor(tab) == "Vapor 130 of 130"
 
   // It's the best that has to be beaten, and not the choice.
-  fly_afresh(tab, draw_a)
+  fly_afresh(tab, draw_stem)
   expect tab.is_visible(use) and shared(tab).size == 3
 }
 
@@ -207,7 +194,7 @@ test "windows that choose side by side keep a choice for each greeting in each s
   }
 
   // Nor does a high score end another puzzle's choice.
-  fly_afresh(tabs[0], draw_a)
+  fly_afresh(tabs[0], draw_stem)
   for tab in tabs { tab.reload() }
   expect tabs.map(tab => shared(tab)[0].x) == [236, 120, 130]
 }
@@ -215,8 +202,8 @@ test "windows that choose side by side keep a choice for each greeting in each s
 test "a link that's on show follows another window's choice, though the score is the same" {
   set_time_limit(2m)
   (one, other) = (open_game(), open_game())
-  fly_afresh(one, draw_a)
-  fly_afresh(one, draw_b)
+  fly_afresh(one, draw_stem)
+  fly_afresh(one, draw_tie)
   expect puffs_in(shared_address(other)).size == 23
   one.click(use)
   wait(1s)
@@ -226,7 +213,7 @@ test "a link that's on show follows another window's choice, though the score is
 
 test "a choice outlasts the journal, and a flight that beats only what's left of that" {
   set_time_limit(2m)
-  tab = open_with_b_chosen()
+  tab = open_with_tie_chosen()
   tab.store(:local, slot, none)
   tab.reload()
   fly_afresh(tab, draw_strays)
@@ -238,7 +225,7 @@ const record = "{slot}.choices/dawn:HI"
 
 test "a damaged choice leaves the best to loop, and another can be made" {
   set_time_limit(2m)
-  tab = open_with_b_chosen()
+  tab = open_with_tie_chosen()
   for damaged in [
     `{"puffs":[],"high_score":10}`,
     `{"puffs":[{"x":-4,"y":9}],"high_score":10}`,
@@ -256,14 +243,14 @@ test "a high score takes over from a choice whose best has been lost" {
   tab = open_game()
   tab.store_file(record, `{"puffs":[{"x":4,"y":9}],"high_score":41}`.bytes)
   tab.reload()
-  fly_afresh(tab, draw_a)
+  fly_afresh(tab, draw_stem)
   expect not tab.is_visible(use) and shared(tab).size == 23
 }
 
 test "a choice that can't be saved still loops, and the player is told" {
   tab = open_game()
-  fly_afresh(tab, draw_a)
-  fly_afresh(tab, draw_b)
+  fly_afresh(tab, draw_stem)
+  fly_afresh(tab, draw_tie)
   tab.set_storage_full(true)
   tab.click(use)
   wait(1s)
@@ -332,8 +319,8 @@ test "Use my best works from a phone's keyboard, and leaves another puzzle's cho
   for x in [100, 110] { fly_afresh(tab, it => draw(it, [(x, 20)])) }
   tab.click(use)
   tab.visit("/?sky=dawn")
-  fly_afresh(tab, draw_a)
-  fly_afresh(tab, draw_b)
+  fly_afresh(tab, draw_stem)
+  fly_afresh(tab, draw_tie)
   tab.click(use)
 
   tab.press("shift+tab")
@@ -350,31 +337,31 @@ test "Use my best works from a phone's keyboard, and leaves another puzzle's cho
 // Whatever is saved, the best is at most one press away from the link and from the easel.
 test "the best can be sent and improved, whichever copy has it and whatever was chosen" {
   set_time_limit(4m)
-  (best, tie, stray) = (`[{"x":222,"y":220}]`, `[{"x":222,"y":221}]`, `[{"x":4,"y":9}]`)
-  (chosen, is_in_journal) = (each(best, tie, stray, "[]"), each(true, false))
+  (highest, tie, stray) = (`[{"x":222,"y":220}]`, `[{"x":222,"y":221}]`, `[{"x":4,"y":9}]`)
+  (chosen, is_in_journal) = (each(highest, tie, stray, "[]"), each(true, false))
   tab = open_game()
   if is_in_journal {
-    tab.store(:local, slot, `{"logbooks":{"dawn:HI":{"best":` + best + `}}}`)
+    tab.store(:local, slot, `{"logbooks":{"dawn:HI":{"best":` + highest + `}}}`)
   } else {
-    tab.store_file("{slot}.bests/dawn:HI", (`{"best":` + best + `}`).bytes)
+    tab.store_file("{slot}.bests/dawn:HI", (`{"best":` + highest + `}`).bytes)
   }
 
   tab.store_file(record, (`{"puffs":` + chosen + `,"high_score":2}`).bytes)
   tab.reload()
-  expect tab.is_visible(use_best) == (json.encode(shared(tab)) != best)
+  expect tab.is_visible(use_best) == (json.encode(shared(tab)) != highest)
   if tab.is_visible(use_best) { tab.click(use_best) }
-  expect json.encode(shared(tab)) == best
+  expect json.encode(shared(tab)) == highest
   tab.reload()
   tab.click("Improve")
-  expect tab.stored_file("{slot}.drafts/dawn:HI")?.text() == `{"puffs":` + best + `}`
+  expect tab.stored_file("{slot}.drafts/dawn:HI")?.text() == `{"puffs":` + highest + `}`
 }
 
 test "Use my best takes a finger, and Improve stays where it was" {
   set_time_limit(2m)
   tab = open_game(has_touch: true)
   tab.resize(390, 800)
-  fly_afresh(tab, draw_a)
-  fly_afresh(tab, draw_b)
+  fly_afresh(tab, draw_stem)
+  fly_afresh(tab, draw_tie)
   tab.tap(use)
   before = tab.bounding_box("Improve").y - tab.bounding_box(css(".best canvas")).y
   tab.tap(use_best)
@@ -391,7 +378,7 @@ test "How to play explains both buttons" {
 test "each button leaves a line in its place, until it's offered again or the sky is left" {
   set_time_limit(2m)
   tab = open_game()
-  fly_afresh(tab, draw_a)
+  fly_afresh(tab, draw_stem)
   fly_afresh(tab, draw_strays)
   tab.click(use)
   expect tab.texts(css(".in-use, .chosen")) == ["This one loops now.", "Your choice: -3 of 41"]

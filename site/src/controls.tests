@@ -1,15 +1,16 @@
 // Only a flight changes a best or its spare.
-import test_tabs { BrowserTab, css, wait }
+import test_tabs { BrowserTab, wait }
 import ./rules/journal
 import ./rules/spare
-import ./player { blow, canvas, draw_hi, draw_stem, draw_strays, open_game, open_sky, slot }
+import ./player { best, blow, canvas, draw_hi, draw_stem, draw_strays, fly_afresh, open_game }
+import ./player { open_sky, slot }
 
 with test_tabs
 
 fn best_without_the_journal(tab: BrowserTab) -> List<Text> {
   tab.store(:local, slot, none)
   tab.visit("/")
-  tab.texts(css(".best .points"))
+  best(tab)
 }
 
 test "a best still has its spare after Improve" {
@@ -23,8 +24,8 @@ test "a best still has its spare after Improve" {
 // The journal's text, and the spare of First Light's best.
 fn copies(tab: BrowserTab) -> (Text, Text) {
   text = tab.stored(:local, slot) else panic("the journal has gone")
-  best = journal.read(text)?.logbook_at("dawn:HI").best else []
-  file = tab.stored_file("{slot}.bests/{spare.key_of("dawn:HI", best)}")
+  puffs = journal.read(text)?.logbook_at("dawn:HI").best else []
+  file = tab.stored_file("{slot}.bests/{spare.key_of("dawn:HI", puffs)}")
   (text, file?.text() else panic("the spare has gone"))
 }
 
@@ -55,11 +56,8 @@ test "no control of a flight that has landed changes the best or its spare" {
 
 test "choosing a worse flight, or ending the choice, doesn't change the best or its spare" {
   tab = open_game()
-  draw_stem(tab)
-  blow(tab)
-  tab.click("Try again")
-  draw_strays(tab)
-  blow(tab)
+  fly_afresh(tab, draw_stem)
+  fly_afresh(tab, draw_strays)
   for label in ["Use this one", "Use my best"] { expect_no_change(tab, () => tab.click(label)) }
   expect best_without_the_journal(tab) == ["Your best: 10 of 41"]
 }

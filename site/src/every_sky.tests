@@ -7,8 +7,8 @@ import ./rules/postcard
 import ./rules/shipped { OldLink, old_links }
 import ./rules/vector { Vector }
 import ./rules/weather { Puzzle, Weather }
-import ./player { blow, canvas, color, colors, is_cloud, is_mint, is_wicker, move_to, open_game }
-import ./player { open_sky, open_with, sum }
+import ./player { best, blow, canvas, color, colors, ghosts, is_cloud, is_mint, is_wicker, move_to }
+import ./player { open_game, open_sky, open_with, sum }
 
 with test_tabs
 
@@ -59,7 +59,7 @@ test "the best loops in its own sky's wind, as one sky is opened after another" 
   tab.set_reduced_motion(true)
   for sent in sky_links() {
     open_sky(tab, puzzle_of(sent).weather.title)
-    expect tab.texts(css(".best .points")) == ["Your best: {sent.points} of {sent.dots}"]
+    expect best(tab) == ["Your best: {sent.points} of {sent.dots}"]
     expect bare(tab, small_loop, attempt_of(sent).landings).is_empty()
   }
 }
@@ -123,7 +123,7 @@ test "each sky shows its own ghost, though they've all had one flight" {
   for sent in sky_links() {
     (puzzle, attempt) = (puzzle_of(sent), attempt_of(sent))
     open_sky(tab, puzzle.weather.title)
-    expect tab.texts(css(".ghosts ol li")) == ["{sent.points}"]
+    expect ghosts(tab) == ["{sent.points}"]
 
     // The dots are painted over the ghosts.
     starts = attempt.puffs.map(puff => puff.point())

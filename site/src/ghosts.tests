@@ -4,12 +4,10 @@ import ./rules/logbook { Logbook }
 import ./rules/sky { Spot }
 import ./rules/vector { Vector }
 import ./rules/weather { Weather }
-import ./player { blow, color, colors, draw, draw_hi, draw_stem, draw_strays, is_mint }
+import ./player { blow, color, colors, draw, draw_hi, draw_stem, draw_strays, ghosts, is_mint }
 import ./player { open_game, open_sky, slot }
 
 with test_tabs
-
-fn ghosts(tab: BrowserTab) -> List<Text> { tab.texts(css(".ghosts ol li")) }
 
 fn first_sky_stars(tab: BrowserTab) -> Text? {
   tab.attribute(css("[role=tab]:first-child .stars"), "aria-label")

@@ -2,8 +2,8 @@
 import json
 import test_tabs { BrowserTab, css, wait }
 import ./rules/sky { Spot }
-import ./player { slot }
-import ./player { blow, canvas, draw, draw_stem, draw_strays, open_game, open_sky, sum, vapor }
+import ./player { blow, canvas, draw, draw_stem, draw_strays, open_game, open_sky, slot, sum }
+import ./player { vapor }
 
 with test_tabs
 

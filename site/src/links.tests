@@ -1,25 +1,21 @@
 import test_tabs { css, open_tab, wait }
 import ./rules/postcard
 import ./rules/weather { Puzzle, Weather }
-import ./player { blow, color, draw, draw_stem, is_cloud, open_game, open_sky, open_with, slot }
-import ./player { shared_address }
+import ./player { address_on_show, best, blow, color, draw, draw_stem, draw_strays, is_cloud }
+import ./player { open_game, open_sky, open_with, shared_address, slot, torn }
 
 with test_tabs
-
-const torn = "That link has been torn by the wind, and can’t be read."
 
 test "a shared link plays the drawing for a friend, and doesn't become their best" {
   tab = open_game()
   draw_stem(tab)
   blow(tab)
-  tab.click("Watch and share")
+  address = shared_address(tab)
   tab.click("Copy link")
-  link = tab.value("Link to this animation")
-  expect tab.copied() == link
-  (_, query) = link.cut('?')
+  expect tab.copied() == tab.value("Link to this animation")
   tab.close()
 
-  friend = open_tab("/?{query else ""}", browser: "friend")
+  friend = open_tab(address, browser: "friend")
   friend.set_frame_rate(4)
   expect friend.is_visible("They scored 10 of 41.")
   wait(5s)
@@ -53,15 +49,13 @@ test "a link that breaks the rules is turned away" {
 
 test "a link is for the greeting that's open, and for the best that's on show" {
   tab = open_game("/?sky=dawn&greeting=BO")
-  draw(tab, [(100, 60), (122, 60)])
+  draw_strays(tab)
   blow(tab)
-  tab.click("Watch and share")
-  expect tab.value("Link to this animation")
-    .ends_with("?sky=dawn&greeting=BO&cloud=x3-341s3e1s3o1s")
+  expect shared_address(tab) == "/?sky=dawn&greeting=BO&cloud=x3-341s3e1s3o1s"
 
   // Another window beats it, with one stray in place of three.
   tab.store(:local, slot, `{"logbooks":{"dawn:BO":{"best":[{"x":33,"y":0}]}}}`)
-  expect tab.value("Link to this animation").ends_with("?sky=dawn&greeting=BO&cloud=x1-1100")
+  expect address_on_show(tab) == "/?sky=dawn&greeting=BO&cloud=x1-1100"
 }
 
 test "a link that has lost its last few characters is torn, and plays nothing" {
@@ -131,12 +125,12 @@ test "a greeting with new characters comes back whole from its link and from a r
 
 test "every spelling of a greeting has the same best, and one without its accent has another" {
   set_time_limit(2m)
-  best = `{"best":[{"x":0,"y":0}]}`
-  tab = open_with(`{"logbooks":{"night:JOSÉ":` + best + `,"night:I'M HOME":` + best + `}}`)
+  logbook = `{"best":[{"x":0,"y":0}]}`
+  tab = open_with(`{"logbooks":{"night:JOSÉ":` + logbook + `,"night:I'M HOME":` + logbook + `}}`)
   for (spelling, bests) in [
     ("jos%C3%A9", 1), ("JOSE%CC%81", 1), ("JOSE", 0), ("I%E2%80%99m%20home", 1), ("I'M+HOME", 1),
   ] {
     tab.visit("/?sky=night&greeting={spelling}")
-    expect tab.count(css(".best .points")) == bests and not tab.is_visible(torn)
+    expect best(tab).size == bests and not tab.is_visible(torn)
   }
 }

@@ -4,12 +4,10 @@ import ./rules/journal { Journal }
 import ./rules/postcard
 import ./rules/vector { Vector }
 import ./rules/weather { Puzzle, Weather }
-import ./player { blow, color, colors, draw, draw_traced_strokes, is_gold, open_game }
-import ./player { open_with, sum, vapor }
+import ./player { blow, color, colors, draw, draw_traced_strokes, is_gold, open_game, open_with }
+import ./player { shared_address, sum, torn, vapor }
 
 with test_tabs
-
-const torn = "That link has been torn by the wind, and can’t be read."
 
 // No greeting has been found that gets more vapor than this one's 1700, in Starry Night.
 const largest = "BBBBBBBBB BBBBBBBBBB BBBBBBBBB"
@@ -36,9 +34,7 @@ test "HAPPY BIRTHDAY is written from its 13 hints, and plays the same on a frien
   draw_traced_strokes(tab, level)
   blow(tab)
   expect sum(tab) == "155 of 155 dots − 0 stray puffs = 155"
-  tab.click("Watch and share")
-  (_, query) = tab.value("Link to this animation").cut('?')
-  link = "/?{query else panic("a link has a query")}"
+  link = shared_address(tab)
   tab.close()
 
   friend = open_tab("/", browser: "friend")

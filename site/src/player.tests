@@ -4,6 +4,7 @@ import ./rules/level { Level }
 import ./rules/vector { Vector }
 
 pub const canvas = css("#sky")
+pub const torn = "That link has been torn by the wind, and can’t be read."
 
 // Every frame has to be painted, so tests take few of them.
 pub fn open_game(address: Str = "/", has_touch: Bool = false) -> BrowserTab {
@@ -83,13 +84,18 @@ pub fn is_coral(seen: TestColor) -> Bool { seen.r > 220 and seen.g < 130 and see
 // In the first sky, this becomes the left side of the H, which has 10 of the 41 dots.
 pub fn draw_stem(tab: BrowserTab) { draw(tab, [(236, 189), (208, 251), (182, 325), (174, 394)]) }
 
-// Three puffs that pass well above the first sky's greeting.
-pub fn draw_strays(tab: BrowserTab) { draw(tab, [(100, 60), (122, 60)]) }
+// This becomes the right side of the H.
+pub fn draw_other_stem(tab: BrowserTab) { draw(tab, [(336, 187), (305, 242), (277, 304), (265, 361)]) }
+
+// These puffs pass well above the greeting, so each costs a point.
+pub fn draw_row(tab: BrowserTab, puffs: Int) { draw(tab, [(100, 60), (92 + 10 * puffs, 60)]) }
+
+pub fn draw_strays(tab: BrowserTab) { draw_row(tab, 3) }
 
 pub fn draw_hi(tab: BrowserTab) {
   draw_stem(tab)
   draw(tab, [(193, 287), (289, 272)])
-  draw(tab, [(336, 187), (305, 242), (277, 304), (265, 361)])
+  draw_other_stem(tab)
   draw(tab, [(400, 185), (474, 185)])
   draw(tab, [(437, 185), (412, 234), (385, 285), (370, 331)])
   draw(tab, [(330, 341), (414, 325)])
@@ -100,13 +106,29 @@ pub fn blow(tab: BrowserTab) {
   expect becomes_true(6s, () => sum(tab) != "")
 }
 
+// Flies just this drawing, whatever was on the easel or has landed.
+pub fn fly_afresh(tab: BrowserTab, drawing: fn(BrowserTab)) {
+  if sum(tab) != "" { tab.click("Try again") }
+  if tab.is_enabled("Clear") { tab.click("Clear") }
+  drawing(tab)
+  blow(tab)
+}
+
 pub fn sum(tab: BrowserTab) -> Text { tab.texts(css(".verdict .sum")).join("") }
+
+pub fn best(tab: BrowserTab) -> List<Text> { tab.texts(css(".best .points")) }
+
+pub fn ghosts(tab: BrowserTab) -> List<Text> { tab.texts(css(".ghosts ol li")) }
 
 pub fn open_sky(tab: BrowserTab, title: Str) { tab.click(css("[role=tab] .name", text: title)) }
 
 // The link from Watch and share, without its site. This leaves the dialog open.
 pub fn shared_address(tab: BrowserTab) -> Text {
   tab.click("Watch and share")
+  address_on_show(tab)
+}
+
+pub fn address_on_show(tab: BrowserTab) -> Text {
   (_, query) = tab.value("Link to this animation").cut('?')
   "/?{query else panic("a link has a query")}"
 }

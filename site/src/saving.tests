@@ -4,20 +4,14 @@ import ./rules/journal
 import ./rules/sky { Spot }
 import ./rules/spare
 import ./rules/weather { Weather }
-import ./player { blow, draw, draw_stem, draw_strays, open_game, open_sky, open_with, slot }
+import ./player { best, draw_row, draw_stem, draw_strays, fly_afresh, open_game, open_sky }
+import ./player { open_with, slot }
 
 with test_tabs
 
 // First Light's best is sound, and covers two dots. Thermal's has a puff that's outside the sky.
 const half_damaged =
   `{"logbooks":{"dawn:HI":{"best":[{"x":222,"y":220}]},"noon:HELLO":{"best":[{"x":-4,"y":9}]}}}`
-
-fn best(tab: BrowserTab) -> List<Text> { tab.texts(css(".best .points")) }
-
-fn fly_strays(tab: BrowserTab) {
-  draw_strays(tab)
-  blow(tab)
-}
 
 // The warning about the spare goes by itself.
 fn dismiss_warnings(tab: BrowserTab) {
@@ -28,21 +22,21 @@ fn dismiss_warnings(tab: BrowserTab) {
 test "a damaged logbook doesn't cost another sky its best" {
   tab = open_with(half_damaged)
   expect best(tab) == ["Your best: 2 of 41"]
-  fly_strays(tab)
+  fly_afresh(tab, draw_strays)
   tab.reload()
   expect best(tab) == ["Your best: 2 of 41"]
   expect tab.stored(:local, "{slot}.replaced") == half_damaged
 
   open_sky(tab, "Thermal")
   expect best(tab).is_empty()
-  fly_strays(tab)
+  fly_afresh(tab, draw_strays)
   expect best(tab) == ["Your best: -3 of 81"]
 }
 
 test "what can't be read at all is set aside, and not written over" {
   cut_short = half_damaged.first_bytes(60)
   tab = open_with(cut_short)
-  fly_strays(tab)
+  fly_afresh(tab, draw_strays)
   expect best(tab) == ["Your best: -3 of 41"]
   expect tab.stored(:local, "{slot}.unread") == cut_short
 }
@@ -50,7 +44,7 @@ test "what can't be read at all is set aside, and not written over" {
 test "a window that hasn't heard of a new best doesn't save over it" {
   tab = open_game()
   tab.store(:local, slot, half_damaged, is_heard: false)
-  fly_strays(tab)
+  fly_afresh(tab, draw_strays)
   tab.reload()
   expect best(tab) == ["Your best: 2 of 41"]
 }
@@ -58,13 +52,11 @@ test "a window that hasn't heard of a new best doesn't save over it" {
 test "a best that couldn't be saved is saved with the next flight" {
   tab = open_game()
   tab.set_storage_full(true)
-  draw_stem(tab)
-  blow(tab)
+  fly_afresh(tab, draw_stem)
   expect tab.has_text(css("body"), "Your changes couldn't be saved on this device.")
   dismiss_warnings(tab)
   tab.set_storage_full(false)
-  tab.click("Try again")
-  fly_strays(tab)
+  fly_afresh(tab, draw_strays)
   tab.reload()
   expect best(tab) == ["Your best: 10 of 41"]
 }
@@ -73,7 +65,7 @@ test "a greeting of your own has its own best" {
   tab = open_with(half_damaged)
   tab.visit("/?sky=dawn&greeting=BO")
   expect best(tab).is_empty()
-  fly_strays(tab)
+  fly_afresh(tab, draw_strays)
   tab.reload()
   expect best(tab) == ["Your best: -3 of 55"]
   tab.click("Back to HI")
@@ -84,13 +76,11 @@ test "a best that couldn't be saved isn't dropped when another window saves" {
   set_time_limit(2m)
   (one, other) = (open_game(), open_game("/?sky=noon"))
   one.set_storage_full(true)
-  draw_stem(one)
-  blow(one)
+  fly_afresh(one, draw_stem)
   dismiss_warnings(one)
   one.set_storage_full(false)
-  fly_strays(other)
-  one.click("Try again")
-  fly_strays(one)
+  fly_afresh(other, draw_strays)
+  fly_afresh(one, draw_strays)
   one.reload()
   other.reload()
   expect best(one) == ["Your best: 10 of 41"] and best(other) == ["Your best: -3 of 81"]
@@ -102,25 +92,18 @@ fn saved_best(tab: BrowserTab, weather: Weather) -> Int? {
   fly(weather.puzzle().level, saved.logbook_at(weather.puzzle().key()).best)?.points()
 }
 
-// Along the top of any sky, each puff is a stray.
-fn fly_for(tab: BrowserTab, points: Int) {
-  draw(tab, [(100, 20), (92 - 10 * points, 20)])
-  blow(tab)
-  tab.click("Try again")
-}
-
 test "once there's room, a flight saves the best of both windows, in one sky or in two" {
   set_time_limit(2m)
   (sky, theirs) = each((Weather.dawn, -1), (Weather.dawn, -4), (Weather.morning, -4))
   (one, other) = (open_game(), open_game("/?sky={sky.name}"))
   one.set_storage_full(true)
-  fly_for(one, -2)
+  fly_afresh(one, it => draw_row(it, 2))
   one.set_storage_full(false)
-  fly_for(other, theirs)
+  fly_afresh(other, it => draw_row(it, -theirs))
 
   // The flight that saves it all is in neither window's sky.
   open_sky(one, "Thermal")
-  fly_for(one, -3)
+  fly_afresh(one, it => draw_row(it, 3))
   expected = if sky == :dawn { [max(-2, theirs), max(-2, theirs), -3] } else { [-2, theirs, -3] }
   expect [Weather.dawn, sky, Weather.noon].filter_map(flown => saved_best(one, flown)) == expected
 }
@@ -130,18 +113,17 @@ test "saving goes on after a failure, even if the journal has been removed or sp
   found: Text? = each(none, some("spoiled"))
   tab = open_with(half_damaged)
   tab.set_storage_full(true)
-  fly_for(tab, -2)
+  fly_afresh(tab, it => draw_row(it, 2))
   tab.set_storage_full(false)
   tab.store(:local, slot, found)
-  fly_for(tab, -3)
+  fly_afresh(tab, it => draw_row(it, 3))
   expect saved_best(tab, :dawn) == 2 and tab.stored(:local, "{slot}.unread") == found
 }
 
 // A browser writes its text storage to disk some seconds late, and a kill leaves the earlier text.
 test "a best outlasts a browser that's killed just after the flight" {
   tab = open_game()
-  draw_stem(tab)
-  blow(tab)
+  fly_afresh(tab, draw_stem)
   tab.store(:local, slot, none, is_heard: false)
   tab.reload()
   expect best(tab) == ["Your best: 10 of 41"]
@@ -150,8 +132,7 @@ test "a best outlasts a browser that's killed just after the flight" {
 test "whatever becomes of the saved journal, a best is still there, and a worse flight leaves it" {
   set_time_limit(2m)
   tab = open_game()
-  draw_stem(tab)
-  blow(tab)
+  fly_afresh(tab, draw_stem)
   tab.click("Try again")
   sound = tab.stored(:local, slot) else panic("the flight was saved")
   for found in [
@@ -163,7 +144,7 @@ test "whatever becomes of the saved journal, a best is still there, and a worse 
   ] {
     tab.store(:local, slot, found)
     expect best(tab) == ["Your best: 10 of 41"]
-    fly_for(tab, -1)
+    fly_afresh(tab, it => draw_row(it, 1))
     tab.reload()
     expect best(tab) == ["Your best: 10 of 41"]
   }
@@ -176,11 +157,10 @@ test "a beaten spare is removed, and an earlier release's is read and left as it
   tab = open_game()
   tab.store_file(earlier, text.bytes)
   tab.reload()
-  fly_for(tab, -1)
+  fly_afresh(tab, it => draw_row(it, 1))
   expect best(tab) == ["Your best: 2 of 41"] and tab.stored_file(copied) is not none
 
-  draw_stem(tab)
-  blow(tab)
+  fly_afresh(tab, draw_stem)
   expect tab.stored_file(copied) is none and tab.stored_file(earlier)?.text() == text
   tab.store(:local, slot, none)
   tab.reload()
@@ -192,7 +172,7 @@ test "the player is told at each flight whose spare can't be kept, and at no oth
   tab = open_game()
   for is_full in [false, true, true, false] {
     tab.set_storage_full(is_full)
-    fly_for(tab, -1)
+    fly_afresh(tab, it => draw_row(it, 1))
     expect becomes_true(3s, () => tab.has_text(css("body"), "spare copy")) == is_full
     wait(10s)
   }
