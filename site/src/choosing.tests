@@ -1,10 +1,12 @@
-import json
 import test_tabs { BrowserTab, css, open_tab, wait }
+import ./rules/fixtures { spots }
 import ./rules/postcard
 import ./rules/sky { Spot }
 import ./rules/weather { Puzzle }
 import ./player { blow, color, draw, draw_hi, draw_other_stem, draw_stem, draw_strays, fly_afresh }
-import ./player { ghosts, is_cloud, open_game, open_sky, shared_address, slot, vapor }
+import ./player { ghosts, is_cloud, open_game, open_sky, shared_address, vapor }
+import ./stored { Logged, choice_key, choice_text, drawing_text, lose_journal, old_spare_key }
+import ./stored { old_spare_text, one_good_puff, store_drawing, store_journal, stored_drawing }
 
 with test_tabs
 
@@ -214,14 +216,12 @@ test "a link that's on show follows another window's choice, though the score is
 test "a choice outlasts the journal, and a flight that beats only what's left of that" {
   set_time_limit(2m)
   tab = open_with_tie_chosen()
-  tab.store(:local, slot, none)
+  lose_journal(tab)
   tab.reload()
   fly_afresh(tab, draw_strays)
   tab.reload()
   expect shared(tab).size == 21
 }
-
-const record = "{slot}.choices/dawn:HI"
 
 test "a damaged choice leaves the best to loop, and another can be made" {
   set_time_limit(2m)
@@ -231,7 +231,7 @@ test "a damaged choice leaves the best to loop, and another can be made" {
     `{"puffs":[{"x":-4,"y":9}],"high_score":10}`,
     `{`,
   ] {
-    tab.store_file(record, damaged.bytes)
+    tab.store_file(choice_key, damaged.bytes)
     wait(1s)
     expect shared(tab).size == 23
     tab.click(use)
@@ -241,7 +241,7 @@ test "a damaged choice leaves the best to loop, and another can be made" {
 
 test "a high score takes over from a choice whose best has been lost" {
   tab = open_game()
-  tab.store_file(record, `{"puffs":[{"x":4,"y":9}],"high_score":41}`.bytes)
+  tab.store_file(choice_key, choice_text(spots([(4, 9)]), 41).bytes)
   tab.reload()
   fly_afresh(tab, draw_stem)
   expect not tab.is_visible(use) and shared(tab).size == 23
@@ -268,8 +268,7 @@ test "a second HAPPY BIRTHDAY with full marks is chosen from a phone's keyboard"
   hello = copied_link(tab)
 
   // The answer is what the hints draw. long_greetings.tests draws it by hand, which is slow.
-  drawing = `{"puffs":` + json.encode(level.answer) + `}`
-  tab.store_file("{slot}.drafts/noon:HAPPY BIRTHDAY", drawing.bytes)
+  store_drawing(tab, level.answer, puzzle: "noon:HAPPY BIRTHDAY")
   tab.visit("/?sky=noon&greeting=HAPPY%20BIRTHDAY")
   blow(tab)
   tab.click("Touch up")
@@ -337,23 +336,23 @@ test "Use my best works from a phone's keyboard, and leaves another puzzle's cho
 // Whatever is saved, the best is at most one press away from the link and from the easel.
 test "the best can be sent and improved, whichever copy has it and whatever was chosen" {
   set_time_limit(4m)
-  (highest, tie, stray) = (`[{"x":222,"y":220}]`, `[{"x":222,"y":221}]`, `[{"x":4,"y":9}]`)
-  (chosen, is_in_journal) = (each(highest, tie, stray, "[]"), each(true, false))
+  (highest, tie, stray) = (one_good_puff, spots([(222, 221)]), spots([(4, 9)]))
+  (chosen, is_in_journal) = (each(highest, tie, stray, []), each(true, false))
   tab = open_game()
   if is_in_journal {
-    tab.store(:local, slot, `{"logbooks":{"dawn:HI":{"best":` + highest + `}}}`)
+    store_journal(tab, [Logged { best: highest }])
   } else {
-    tab.store_file("{slot}.bests/dawn:HI", (`{"best":` + highest + `}`).bytes)
+    tab.store_file(old_spare_key, old_spare_text(highest).bytes)
   }
 
-  tab.store_file(record, (`{"puffs":` + chosen + `,"high_score":2}`).bytes)
+  tab.store_file(choice_key, choice_text(chosen, 2).bytes)
   tab.reload()
-  expect tab.is_visible(use_best) == (json.encode(shared(tab)) != highest)
+  expect tab.is_visible(use_best) == (shared(tab) != highest)
   if tab.is_visible(use_best) { tab.click(use_best) }
-  expect json.encode(shared(tab)) == highest
+  expect shared(tab) == highest
   tab.reload()
   tab.click("Improve")
-  expect tab.stored_file("{slot}.drafts/dawn:HI")?.text() == `{"puffs":` + highest + `}`
+  expect stored_drawing(tab) == drawing_text(highest)
 }
 
 test "Use my best takes a finger, and Improve stays where it was" {

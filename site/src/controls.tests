@@ -1,14 +1,14 @@
 // Only a flight changes a best or its spare.
 import test_tabs { BrowserTab, wait }
 import ./rules/journal
-import ./rules/spare
 import ./player { best, blow, canvas, draw_hi, draw_stem, draw_strays, fly_afresh, open_game }
-import ./player { open_sky, slot }
+import ./player { open_sky }
+import ./stored { journal_key, lose_journal, spare_key }
 
 with test_tabs
 
 fn best_without_the_journal(tab: BrowserTab) -> List<Text> {
-  tab.store(:local, slot, none)
+  lose_journal(tab)
   tab.visit("/")
   best(tab)
 }
@@ -23,9 +23,9 @@ test "a best still has its spare after Improve" {
 
 // The journal's text, and the spare of First Light's best.
 fn copies(tab: BrowserTab) -> (Text, Text) {
-  text = tab.stored(:local, slot) else panic("the journal has gone")
+  text = tab.stored(:local, journal_key) else panic("the journal has gone")
   puffs = journal.read(text)?.logbook_at("dawn:HI").best else []
-  file = tab.stored_file("{slot}.bests/{spare.key_of("dawn:HI", puffs)}")
+  file = tab.stored_file(spare_key(puffs))
   (text, file?.text() else panic("the spare has gone"))
 }
 

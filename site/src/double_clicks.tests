@@ -1,6 +1,9 @@
 // The second half of a double click or tap on a control neither draws nor erases.
 import test_tabs { BoundingBox, BrowserTab, css, wait }
-import ./player { canvas, draw_stem, open_game, open_sky, slot, vapor }
+import ./rules/fixtures { spots }
+import ./player { canvas, draw_stem, open_game, open_sky, vapor }
+import ./stored { Logged, drawing_text, one_good_puff, store_drawing, store_journal }
+import ./stored { stored_drawing }
 
 with test_tabs
 
@@ -98,7 +101,7 @@ fn open_afresh(tab: BrowserTab, opener: Str) {
   wait(600ms)
 }
 
-const one_puff = `{"puffs":[{"x":5,"y":5}]}`
+const one_puff = spots([(5, 5)])
 
 // Every way to close a dialog by a press is tried: each of its buttons, and outside it.
 test "whatever is behind a dialog, a double press that closes it changes no drawing" {
@@ -106,13 +109,11 @@ test "whatever is behind a dialog, a double press that closes it changes no draw
   (hand, width, height) =
     each((Hand.mouse, 1280, 900), (Hand.finger, 390, 800), (Hand.finger, 844, 390))
 
-  greetings = ["HI", "A", "B", "C"]
+  puzzles = ["dawn:HI", "dawn:A", "dawn:B", "dawn:C"]
   tab = open_game(has_touch: hand == :finger)
   tab.resize(width, height)
-  tab.store(:local, slot, `{"logbooks":{"dawn:HI":{"best":[{"x":222,"y":220}]}}}`)
-  for greeting in greetings {
-    tab.store_file("{slot}.drafts/dawn:{greeting}", one_puff.bytes)
-  }
+  store_journal(tab, [Logged { best: one_good_puff }])
+  for puzzle in puzzles { store_drawing(tab, one_puff, puzzle: puzzle) }
 
   behind = [middle(tab.bounding_box("Clear")), (20.0, tab.bounding_box(canvas).y + 20.0)]
   for opener in ["Watch and share", "How to play", "Write your own", "Your greetings"] {
@@ -125,7 +126,7 @@ test "whatever is behind a dialog, a double press that closes it changes no draw
     }
   }
 
-  expect greetings.all(it => tab.stored_file("{slot}.drafts/dawn:{it}")?.text() == one_puff)
+  expect puzzles.all(it => stored_drawing(tab, puzzle: it) == drawing_text(one_puff))
 }
 
 test "just a press within half a second and 40 pixels of one off the sky is dropped, with either tool" {

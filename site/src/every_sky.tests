@@ -8,7 +8,8 @@ import ./rules/shipped { OldLink, old_links }
 import ./rules/vector { Vector }
 import ./rules/weather { Puzzle, Weather }
 import ./player { best, blow, canvas, color, colors, ghosts, is_cloud, is_mint, is_wicker, move_to }
-import ./player { open_game, open_sky, open_with, sum }
+import ./player { open_game, open_sky, sum }
+import ./stored { open_with }
 
 with test_tabs
 

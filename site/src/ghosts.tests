@@ -1,11 +1,13 @@
 import json
 import test_tabs { BrowserTab, css, wait }
-import ./rules/logbook { Logbook }
+import ./rules/fixtures { spots }
+import ./rules/journal { Journal }
 import ./rules/sky { Spot }
 import ./rules/vector { Vector }
 import ./rules/weather { Weather }
 import ./player { blow, color, colors, draw, draw_hi, draw_stem, draw_strays, ghosts, is_mint }
-import ./player { open_game, open_sky, slot }
+import ./player { open_game, open_sky }
+import ./stored { Logged, journal_key, open_with, store_journal }
 
 with test_tabs
 
@@ -68,9 +70,7 @@ test "two windows add to the same logbook" {
 }
 
 test "the game goes on if what was saved is damaged" {
-  tab = open_game()
-  tab.store(:local, "written-in-wind", `{"logbooks":{"dawn:HI":{"best":[{"x":-4,"y":9}]}}}`)
-  tab.reload()
+  tab = open_with(`{"logbooks":{"dawn:HI":{"best":[{"x":-4,"y":9}]}}}`)
   draw_stem(tab)
   blow(tab)
   expect ghosts(tab) == ["10"]
@@ -86,18 +86,17 @@ test "the game goes on if nothing can be saved" {
 
 test "the largest sky can be flown with a full set of ghosts" {
   set_time_limit(2m)
-  level = Weather.night.puzzle().level
-  var logbook = Logbook()
+  puzzle = Weather.night.puzzle()
+  var saved = Journal()
   for shift in 0..5 {
-    logbook.record(level, level.answer.filter_map(puff => Spot.at(puff.x + 6 * shift, puff.y)))
+    saved.record(
+      puzzle,
+      puzzle.level.answer.filter_map(puff => Spot.at(puff.x + 6 * shift, puff.y)),
+    )
   }
 
   tab = open_game("/?sky=night")
-  tab.store(
-    :local,
-    "written-in-wind",
-    `{"logbooks":{"night:WELCOME":` + json.encode(logbook) + `}}`,
-  )
+  tab.store(:local, journal_key, json.encode(saved))
   tab.reload()
   expect ghosts(tab).size == 5 and ghosts(tab)[4] == "112"
   tab.click("Improve")
@@ -126,7 +125,7 @@ test "if another window's flight takes this one's place, its ghost is the one th
   blow(tab)
   tab.click("Try again")
   expect is_mint(color(tab, 236.0, 189.0))
-  tab.store(:local, slot, `{"logbooks":{"dawn:HI":{"recent":[[{"x":100,"y":60}]],"flights":1}}}`)
+  store_journal(tab, [Logged { recent: [spots([(100, 60)])], flights: 1 }])
   expect ghosts(tab) == ["-1"] and not is_mint(color(tab, 236.0, 189.0))
 }
 
@@ -139,8 +138,7 @@ test "the ghosts that are painted are the ones that are saved, however those cam
   // Each of these lists the rows that have a ghost.
   saves: List<List<Int>> = [[0], [1], [1, 2], [1, 0], [], [2]]
   for rows in saves {
-    recent = json.encode(rows.map(row => [Spot { x: 100, y: 40 + 20 * row }]))
-    tab.store(:local, slot, `{"logbooks":{"dawn:HI":{"recent":` + recent + `}}}`)
+    store_journal(tab, [Logged { recent: rows.map(row => spots([(100, 40 + 20 * row)])) }])
     for row, seen in colors(tab, starts) { expect (seen != clear_sky[row]) == rows.has(row) }
   }
 }

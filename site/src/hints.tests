@@ -4,8 +4,9 @@ import ./rules/score
 import ./rules/sky { Spot }
 import ./rules/vector { Vector }
 import ./rules/weather { Puzzle, Weather }
-import ./player { blow, color, colors, draw_strays, is_gold, move_to, open_game, open_sky }
-import ./player { canvas, draw, draw_traced_strokes, on_screen, open_with, slot, sum, vapor }
+import ./player { blow, canvas, color, colors, draw, draw_strays, draw_traced_strokes, is_gold }
+import ./player { move_to, on_screen, open_game, open_sky, sum, vapor }
+import ./stored { Logged, journal_text, open_with, store_journal }
 
 with test_tabs
 
@@ -58,7 +59,7 @@ test "in a later sky, the feather stops short" {
 }
 
 test "the hint for an exclamation mark shows where its dot starts" {
-  tab = open_with(`{"logbooks":{"dusk:AHOY!":{"flights":5}}}`)
+  tab = open_with(journal_text([Logged { puzzle: "dusk:AHOY!", flights: 5 }]))
   tab.set_reduced_motion(true)
   open_sky(tab, "Whirlpool")
   before = color(tab, 334.0, 487.0)
@@ -79,7 +80,7 @@ test "every stroke of every letter is painted when its hint is asked for" {
   tab.set_reduced_motion(true)
   for greeting in ["ABCDEF", "GHIJKL", "MNOPQR", "STUVWX", "YZ?!"] {
     puzzle = Puzzle(:night, greeting)
-    tab.store(:local, slot, `{"logbooks":{"` + puzzle.key() + `":{"flights":6}}}`)
+    store_journal(tab, [Logged { puzzle: puzzle.key(), flights: 6 }])
     tab.visit("/?sky=night&greeting={greeting}")
     for trace in puzzle.level.traces {
       places = clearest_places(trace, puzzle.level.dots)
@@ -149,7 +150,7 @@ const ring_advice = "Add one more puff in each pink ring."
 
 test "ZOE can be written in full from its hints, whose extra puff shows over the cloud" {
   set_time_limit(3m)
-  tab = open_with(`{"logbooks":{"night:ZOE":{"flights":3}}}`)
+  tab = open_with(journal_text([Logged { puzzle: "night:ZOE", flights: 3 }]))
   tab.visit("/?sky=night&greeting=ZOE")
   for _ in 0..3 { tab.click("Show where a letter starts") }
   draw_traced_strokes(tab, Puzzle(:night, "ZOE").level)
@@ -160,7 +161,7 @@ test "ZOE can be written in full from its hints, whose extra puff shows over the
 }
 
 test "an extra puff is shown with its own letter's hint" {
-  tab = open_with(`{"logbooks":{"night:WXYZ?!":{"flights":2}}}`)
+  tab = open_with(journal_text([Logged { puzzle: "night:WXYZ?!", flights: 2 }]))
   tab.visit("/?sky=night&greeting=WXYZ%3F!")
   tab.click("Show where a letter starts")
   expect not is_ringed(tab, 336.0, 463.0) and not tab.is_visible(ring_advice)

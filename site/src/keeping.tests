@@ -1,9 +1,8 @@
 // Nothing that the player has drawn is lost, unless they take it away themselves.
-import json
 import test_tabs { BrowserTab, css, wait }
 import ./rules/sky { Spot }
-import ./player { blow, canvas, draw, draw_stem, draw_strays, open_game, open_sky, slot, sum }
-import ./player { vapor }
+import ./player { blow, canvas, draw, draw_stem, draw_strays, open_game, open_sky, sum, vapor }
+import ./stored { drawing_key, drawing_text, stored_drawing }
 
 with test_tabs
 
@@ -150,20 +149,18 @@ test "a drawing that can't be saved stays on the easel, and is saved once there'
   expect vapor(tab) == "Vapor 106 of 130"
 }
 
-const record = "{slot}.drafts/dawn:HI"
-
 fn open_with_kept(text: Str) -> BrowserTab {
   tab = open_game()
-  tab.store_file(record, text.bytes)
+  tab.store_file(drawing_key(), text.bytes)
   tab.reload()
   tab
 }
 
 test "a kept drawing with too many puffs is shown as far as the vapor goes, and isn't changed" {
-  too_many = `{"puffs":` + json.encode(List.filled(131, Spot { x: 100, y: 60 })) + `}`
+  too_many = drawing_text(List.filled(131, Spot { x: 100, y: 60 }))
   tab = open_with_kept(too_many)
   expect vapor(tab) == "Out of vapor" and tab.is_disabled("Undo")
-  expect tab.stored_file(record)?.text() == too_many
+  expect stored_drawing(tab) == too_many
   blow(tab)
   expect sum(tab) == "0 of 41 dots − 130 stray puffs = -130"
 }
@@ -171,7 +168,7 @@ test "a kept drawing with too many puffs is shown as far as the vapor goes, and 
 test "a damaged drawing opens as a blank sky, and is left as it is until another is drawn" {
   damaged = `{"puffs":[{"x":100,"y":60},{"x":-4,"y":9}]}`
   tab = open_with_kept(damaged)
-  expect vapor(tab) == "Vapor 130 of 130" and tab.stored_file(record)?.text() == damaged
+  expect vapor(tab) == "Vapor 130 of 130" and stored_drawing(tab) == damaged
   draw_strays(tab)
   tab.reload()
   expect vapor(tab) == "Vapor 127 of 130"

@@ -1,8 +1,10 @@
 import test_tabs { BrowserTab, css, wait }
+import ./rules/fixtures { spots }
 import ./rules/vector { Vector }
 import ./rules/weather { Weather }
-import ./player { canvas, color, colors, draw_strays, is_cloud, move_to, open_game, sum, vapor }
-import ./player { draw, open_sky, slot }
+import ./player { canvas, color, colors, draw, draw_strays, is_cloud, move_to, open_game, open_sky }
+import ./player { sum, vapor }
+import ./stored { drawing_text, stored_drawing }
 
 with test_tabs
 
@@ -163,9 +165,8 @@ test "the keys stop the pen at the sky's edge, and don't draw while Ctrl is held
   tab.key_down("shift")
   for _ in 0..5 { tab.press("left") }
   tab.key_up("shift")
-  kept = `{"puffs":[{"x":15,"y":100},{"x":5,"y":100},{"x":0,"y":100}]}`
-  expect tab.stored_file("{slot}.drafts/dawn:HI")?.text() == kept
+  kept = drawing_text(spots([(15, 100), (5, 100), (0, 100)]))
+  expect stored_drawing(tab) == kept
   tab.press("ctrl+shift+down")
-  expect vapor(tab) == "Vapor 127 of 130"
-    and tab.stored_file("{slot}.drafts/dawn:HI")?.text() == kept
+  expect vapor(tab) == "Vapor 127 of 130" and stored_drawing(tab) == kept
 }

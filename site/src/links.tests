@@ -1,8 +1,10 @@
 import test_tabs { css, open_tab, wait }
+import ./rules/fixtures { spots }
 import ./rules/postcard
 import ./rules/weather { Puzzle, Weather }
 import ./player { address_on_show, best, blow, color, draw, draw_stem, draw_strays, is_cloud }
-import ./player { open_game, open_sky, open_with, shared_address, slot, torn }
+import ./player { open_game, open_sky, shared_address, torn }
+import ./stored { Logged, journal_text, one_good_puff, open_with, store_journal }
 
 with test_tabs
 
@@ -54,7 +56,7 @@ test "a link is for the greeting that's open, and for the best that's on show" {
   expect shared_address(tab) == "/?sky=dawn&greeting=BO&cloud=x3-341s3e1s3o1s"
 
   // Another window beats it, with one stray in place of three.
-  tab.store(:local, slot, `{"logbooks":{"dawn:BO":{"best":[{"x":33,"y":0}]}}}`)
+  store_journal(tab, [Logged { puzzle: "dawn:BO", best: spots([(33, 0)]) }])
   expect address_on_show(tab) == "/?sky=dawn&greeting=BO&cloud=x1-1100"
 }
 
@@ -98,7 +100,7 @@ test "a link plays only when it's whole, and is torn if it's cut anywhere in its
 
 test "the toast that says a link was copied covers none of the dialog's controls" {
   (width, height) = each((1280, 800), (390, 800), (844, 390))
-  tab = open_with(`{"logbooks":{"dawn:HI":{"best":[{"x":222,"y":220}]}}}`)
+  tab = open_with(journal_text([Logged { best: one_good_puff }]))
   tab.resize(width, height)
   tab.click("Watch and share")
   tab.click("Copy link")
@@ -125,8 +127,8 @@ test "a greeting with new characters comes back whole from its link and from a r
 
 test "every spelling of a greeting has the same best, and one without its accent has another" {
   set_time_limit(2m)
-  logbook = `{"best":[{"x":0,"y":0}]}`
-  tab = open_with(`{"logbooks":{"night:JOSÉ":` + logbook + `,"night:I'M HOME":` + logbook + `}}`)
+  flown = ["night:JOSÉ", "night:I'M HOME"].map(puzzle => Logged { puzzle, best: spots([(0, 0)]) })
+  tab = open_with(journal_text(flown))
   for (spelling, bests) in [
     ("jos%C3%A9", 1), ("JOSE%CC%81", 1), ("JOSE", 0), ("I%E2%80%99m%20home", 1), ("I'M+HOME", 1),
   ] {

@@ -4,8 +4,9 @@ import ./rules/journal { Journal }
 import ./rules/postcard
 import ./rules/vector { Vector }
 import ./rules/weather { Puzzle, Weather }
-import ./player { blow, color, colors, draw, draw_traced_strokes, is_gold, open_game, open_with }
+import ./player { blow, color, colors, draw, draw_traced_strokes, is_gold, open_game }
 import ./player { shared_address, sum, torn, vapor }
+import ./stored { Logged, journal_text, open_with }
 
 with test_tabs
 
@@ -15,7 +16,7 @@ const largest = "BBBBBBBBB BBBBBBBBBB BBBBBBBBB"
 test "HAPPY BIRTHDAY is written from its 13 hints, and plays the same on a friend's phone" {
   set_time_limit(6m)
   level = Puzzle(:noon, "HAPPY BIRTHDAY").level
-  tab = open_with(`{"logbooks":{"noon:HAPPY BIRTHDAY":{"flights":20}}}`)
+  tab = open_with(journal_text([Logged { puzzle: "noon:HAPPY BIRTHDAY", flights: 20 }]))
   tab.visit("/?sky=noon&greeting=Happy%20birthday")
   tab.set_reduced_motion(true)
   expect tab.is_visible("Balloon arrives at tick 120") and vapor(tab) == "Vapor 430 of 430"

@@ -15,16 +15,6 @@ pub fn open_game(address: Str = "/", has_touch: Bool = false) -> BrowserTab {
   tab
 }
 
-pub const slot = "written-in-wind"
-
-// Opens the game in a browser that has this text saved.
-pub fn open_with(saved: Str) -> BrowserTab {
-  tab = open_game()
-  tab.store(:local, slot, saved)
-  tab.reload()
-  tab
-}
-
 pub fn color(tab: BrowserTab, x: F64, y: F64, on: Str = canvas) -> TestColor {
   wait(250ms)
   scale = tab.bounding_box(on).width / 1000.0
@@ -85,7 +75,9 @@ pub fn is_coral(seen: TestColor) -> Bool { seen.r > 220 and seen.g < 130 and see
 pub fn draw_stem(tab: BrowserTab) { draw(tab, [(236, 189), (208, 251), (182, 325), (174, 394)]) }
 
 // This becomes the right side of the H.
-pub fn draw_other_stem(tab: BrowserTab) { draw(tab, [(336, 187), (305, 242), (277, 304), (265, 361)]) }
+pub fn draw_other_stem(tab: BrowserTab) {
+  draw(tab, [(336, 187), (305, 242), (277, 304), (265, 361)])
+}
 
 // These puffs pass well above the greeting, so each costs a point.
 pub fn draw_row(tab: BrowserTab, puffs: Int) { draw(tab, [(100, 60), (92 + 10 * puffs, 60)]) }

@@ -1,11 +1,10 @@
 import test_tabs { BrowserTab, becomes_true, css, wait }
 import ./rules/attempt { fly }
 import ./rules/journal
-import ./rules/sky { Spot }
-import ./rules/spare
 import ./rules/weather { Weather }
 import ./player { best, draw_row, draw_stem, draw_strays, fly_afresh, open_game, open_sky }
-import ./player { open_with, slot }
+import ./stored { journal_key, lose_journal, old_spare_key, old_spare_text, one_good_puff }
+import ./stored { open_with, spare_key }
 
 with test_tabs
 
@@ -25,7 +24,7 @@ test "a damaged logbook doesn't cost another sky its best" {
   fly_afresh(tab, draw_strays)
   tab.reload()
   expect best(tab) == ["Your best: 2 of 41"]
-  expect tab.stored(:local, "{slot}.replaced") == half_damaged
+  expect tab.stored(:local, "{journal_key}.replaced") == half_damaged
 
   open_sky(tab, "Thermal")
   expect best(tab).is_empty()
@@ -38,12 +37,12 @@ test "what can't be read at all is set aside, and not written over" {
   tab = open_with(cut_short)
   fly_afresh(tab, draw_strays)
   expect best(tab) == ["Your best: -3 of 41"]
-  expect tab.stored(:local, "{slot}.unread") == cut_short
+  expect tab.stored(:local, "{journal_key}.unread") == cut_short
 }
 
 test "a window that hasn't heard of a new best doesn't save over it" {
   tab = open_game()
-  tab.store(:local, slot, half_damaged, is_heard: false)
+  tab.store(:local, journal_key, half_damaged, is_heard: false)
   fly_afresh(tab, draw_strays)
   tab.reload()
   expect best(tab) == ["Your best: 2 of 41"]
@@ -88,7 +87,7 @@ test "a best that couldn't be saved isn't dropped when another window saves" {
 
 // The points of a sky's best, going by the saved journal and not by what a window shows.
 fn saved_best(tab: BrowserTab, weather: Weather) -> Int? {
-  saved = try journal.read(try tab.stored(:local, slot))
+  saved = try journal.read(try tab.stored(:local, journal_key))
   fly(weather.puzzle().level, saved.logbook_at(weather.puzzle().key()).best)?.points()
 }
 
@@ -115,16 +114,16 @@ test "saving goes on after a failure, even if the journal has been removed or sp
   tab.set_storage_full(true)
   fly_afresh(tab, it => draw_row(it, 2))
   tab.set_storage_full(false)
-  tab.store(:local, slot, found)
+  tab.store(:local, journal_key, found)
   fly_afresh(tab, it => draw_row(it, 3))
-  expect saved_best(tab, :dawn) == 2 and tab.stored(:local, "{slot}.unread") == found
+  expect saved_best(tab, :dawn) == 2 and tab.stored(:local, "{journal_key}.unread") == found
 }
 
 // A browser writes its text storage to disk some seconds late, and a kill leaves the earlier text.
 test "a best outlasts a browser that's killed just after the flight" {
   tab = open_game()
   fly_afresh(tab, draw_stem)
-  tab.store(:local, slot, none, is_heard: false)
+  tab.store(:local, journal_key, none, is_heard: false)
   tab.reload()
   expect best(tab) == ["Your best: 10 of 41"]
 }
@@ -134,7 +133,7 @@ test "whatever becomes of the saved journal, a best is still there, and a worse 
   tab = open_game()
   fly_afresh(tab, draw_stem)
   tab.click("Try again")
-  sound = tab.stored(:local, slot) else panic("the flight was saved")
+  sound = tab.stored(:local, journal_key) else panic("the flight was saved")
   for found in [
     // Another window saved at the same moment, with a lower best.
     half_damaged,
@@ -142,7 +141,7 @@ test "whatever becomes of the saved journal, a best is still there, and a worse 
     sound.replace(`"logbooks":{`, `"logbooks":{"dawn:HI":{},`),
     sound.replace(`"best"`, `"pest"`),
   ] {
-    tab.store(:local, slot, found)
+    tab.store(:local, journal_key, found)
     expect best(tab) == ["Your best: 10 of 41"]
     fly_afresh(tab, it => draw_row(it, 1))
     tab.reload()
@@ -152,17 +151,16 @@ test "whatever becomes of the saved journal, a best is still there, and a worse 
 
 test "a beaten spare is removed, and an earlier release's is read and left as it is" {
   set_time_limit(2m)
-  (earlier, text) = ("{slot}.bests/dawn:HI", `{"best":[{"x":222,"y":220}]}`)
-  copied = "{slot}.bests/{spare.key_of("dawn:HI", [Spot { x: 222, y: 220 }])}"
+  (text, copied) = (old_spare_text(one_good_puff), spare_key(one_good_puff))
   tab = open_game()
-  tab.store_file(earlier, text.bytes)
+  tab.store_file(old_spare_key, text.bytes)
   tab.reload()
   fly_afresh(tab, it => draw_row(it, 1))
   expect best(tab) == ["Your best: 2 of 41"] and tab.stored_file(copied) is not none
 
   fly_afresh(tab, draw_stem)
-  expect tab.stored_file(copied) is none and tab.stored_file(earlier)?.text() == text
-  tab.store(:local, slot, none)
+  expect tab.stored_file(copied) is none and tab.stored_file(old_spare_key)?.text() == text
+  lose_journal(tab)
   tab.reload()
   expect best(tab) == ["Your best: 10 of 41"]
 }

@@ -1,10 +1,9 @@
 // A window that has been left open shows the drawing that was last kept by any window.
-import json
 import random
 import test_tabs { BrowserTab, becomes_true, css, wait }
 import ./rules/sky { Spot }
-import ./player { draw, draw_hi, draw_stem, draw_strays, move_to, open_game, open_sky }
-import ./player { slot, sum, vapor }
+import ./player { draw, draw_hi, draw_stem, draw_strays, move_to, open_game, open_sky, sum, vapor }
+import ./stored { drawing_text, store_drawing, stored_drawing }
 
 with test_tabs
 
@@ -30,10 +29,6 @@ test "a window that was left open has the newer drawing, whichever sky it was on
   one.reload()
   expect vapor(one) == "Vapor 40 of 130"
 }
-
-const record = "{slot}.drafts/dawn:HI"
-
-fn kept_text(puffs: [Spot]) -> Text { `{"puffs":` + json.encode(puffs) + `}` }
 
 type Step = tap | clear | undo | reload | look_away
 
@@ -83,7 +78,7 @@ test "whatever two windows do in turn, each shows the kept drawing, and only a c
     }
 
     model.shown = kept
-    expect (tab.stored_file(record)?.text() else kept_text([])) == kept_text(kept)
+    expect (stored_drawing(tab) else drawing_text([])) == drawing_text(kept)
     for i, each_tab in tabs {
       models[i].look_at(kept)
       if models[i].is_away { continue }
@@ -94,7 +89,7 @@ test "whatever two windows do in turn, each shows the kept drawing, and only a c
 }
 
 fn keep_in_another_window(tab: BrowserTab) {
-  tab.store_file(record, kept_text(List.filled(50, Spot { x: 700, y: 100 })).bytes)
+  store_drawing(tab, List.filled(50, Spot { x: 700, y: 100 }))
   wait(250ms)
 }
 

@@ -1,10 +1,11 @@
 import json
 import test_tabs { BrowserTab, css, wait }
+import ./rules/fixtures { spots }
 import ./rules/journal { Journal }
 import ./rules/postcard
 import ./rules/weather { Puzzle, Weather }
-import ./player { blow, color, draw, draw_stem, draw_strays, is_cloud, open_game, open_with, slot }
-import ./player { vapor }
+import ./player { blow, color, draw, draw_stem, draw_strays, is_cloud, open_game, vapor }
+import ./stored { Logged, journal_key, journal_text, open_with }
 
 with test_tabs
 
@@ -46,8 +47,8 @@ test "what was flown or begun is listed, even without the journal, until it's cl
   tab.click("Try it yourself")
 
   flown: List<Text> = ["ZOE Thermal -1 of 57 ★★★", "ZOE Starry Night -3 of 50 ★★★"]
-  for journal in [tab.stored(:local, slot), none] {
-    tab.store(:local, slot, journal)
+  for journal in [tab.stored(:local, journal_key), none] {
+    tab.store(:local, journal_key, journal)
     tab.reload()
     expect rows(tab) == ["BO First Light Not flown yet"] + flown
   }
@@ -60,13 +61,14 @@ test "what was flown or begun is listed, even without the journal, until it's cl
 }
 
 test "an earlier release's bests are listed with their stars, and damage is passed over" {
-  old = Puzzle(:noon, "SOPHIE").level.answer
-  tab = open_with(
-    `{"logbooks":{"noon:SOPHIE":{"best":`
-      + json.encode(old)
-      + `},"noon:HI":{"best":[{"x":0,"y":0}]},`
-      + `"noon:AL":{"flights":2},"noon:B@":{"best":[{"x":0,"y":0}]},"moon:BO":{"best":[{"x":0,"y":0}]}}}`
-  )
+  stray = spots([(0, 0)])
+  tab = open_with(journal_text([
+    Logged { puzzle: "noon:SOPHIE", best: Puzzle(:noon, "SOPHIE").level.answer },
+    Logged { puzzle: "noon:HI", best: stray },
+    Logged { puzzle: "noon:AL", flights: 2 },
+    Logged { puzzle: "noon:B@", best: stray },
+    Logged { puzzle: "moon:BO", best: stray },
+  ]))
 
   tab.click("Your greetings")
   wait(1s)
