@@ -1,6 +1,7 @@
-import test_tabs { css, wait }
-import ./player { best, blow, color, draw_stem, draw_strays, fly_afresh, is_cloud, open_game }
-import ./player { open_sky, vapor }
+// The best flight: its score, its stars, its loop and Improve.
+import test_tabs { BrowserTab, css, wait }
+import ./player { best, blow, color, draw_hi, draw_stem, draw_strays, fly_afresh, ghosts, is_cloud }
+import ./player { open_game, open_sky, vapor }
 
 with test_tabs
 
@@ -66,4 +67,21 @@ test "the small loop plays over and over, without being asked" {
     expect is_cloud(color(tab, 554.0, 203.0, on: css(".best canvas"))) == is_held
     expect is_cloud(color(tab, 235.0, 187.0, on: css(".best canvas"))) != is_held
   }
+}
+
+fn first_sky_stars(tab: BrowserTab) -> Text? {
+  tab.attribute(css("[role=tab]:first-child .stars"), "aria-label")
+}
+
+test "stars go by the best attempt, and outlast a reload along with the ghosts" {
+  tab = open_game()
+  expect tab.texts(css(".goals li")) == ["★★★ 15", "★★★ 27", "★★★ 37"]
+  expect first_sky_stars(tab) == "0 of 3 stars"
+  draw_hi(tab)
+  blow(tab)
+  tab.click("Try again")
+  draw_strays(tab)
+  blow(tab)
+  tab.reload()
+  expect first_sky_stars(tab) == "3 of 3 stars" and ghosts(tab) == ["-3", "41"]
 }

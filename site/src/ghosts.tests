@@ -1,19 +1,15 @@
 import json
-import test_tabs { BrowserTab, css, wait }
+import test_tabs { wait }
 import ./rules/fixtures { spots }
 import ./rules/journal { Journal }
 import ./rules/sky { Spot }
 import ./rules/vector { Vector }
 import ./rules/weather { Weather }
-import ./player { blow, color, colors, draw, draw_hi, draw_stem, draw_strays, ghosts, is_mint }
-import ./player { open_game, open_sky }
-import ./stored { Logged, journal_key, open_with, store_journal }
+import ./player { blow, color, colors, draw, draw_stem, draw_strays, ghosts, is_mint, open_game }
+import ./player { open_sky }
+import ./stored { Logged, journal_key, store_journal }
 
 with test_tabs
-
-fn first_sky_stars(tab: BrowserTab) -> Text? {
-  tab.attribute(css("[role=tab]:first-child .stars"), "aria-label")
-}
 
 test "ghosts show where earlier attempts began and ended, in their own sky only" {
   tab = open_game()
@@ -31,19 +27,6 @@ test "ghosts show where earlier attempts began and ended, in their own sky only"
   expect ghosts(tab) == ["-3", "7"] and is_mint(color(tab, 236.0, 189.0))
   open_sky(tab, "Thermal")
   expect ghosts(tab).is_empty() and not is_mint(color(tab, 236.0, 189.0))
-}
-
-test "stars go by the best attempt, and outlast a reload along with the ghosts" {
-  tab = open_game()
-  expect tab.texts(css(".goals li")) == ["★★★ 15", "★★★ 27", "★★★ 37"]
-  expect first_sky_stars(tab) == "0 of 3 stars"
-  draw_hi(tab)
-  blow(tab)
-  tab.click("Try again")
-  draw_strays(tab)
-  blow(tab)
-  tab.reload()
-  expect first_sky_stars(tab) == "3 of 3 stars" and ghosts(tab) == ["-3", "41"]
 }
 
 test "a flight that's called off leaves no ghost" {
@@ -67,21 +50,6 @@ test "two windows add to the same logbook" {
   wait(1s)
   blow(other)
   expect ghosts(one) == ["-3", "10"] and ghosts(other) == ["-3", "10"]
-}
-
-test "the game goes on if what was saved is damaged" {
-  tab = open_with(`{"logbooks":{"dawn:HI":{"best":[{"x":-4,"y":9}]}}}`)
-  draw_stem(tab)
-  blow(tab)
-  expect ghosts(tab) == ["10"]
-}
-
-test "the game goes on if nothing can be saved" {
-  tab = open_game()
-  tab.set_storage_full(true)
-  draw_stem(tab)
-  blow(tab)
-  expect ghosts(tab) == ["10"]
 }
 
 test "the largest sky can be flown with a full set of ghosts" {

@@ -1,8 +1,10 @@
+// A best outlasts damage, a full storage and other windows, in the journal or as a spare.
 import test_tabs { BrowserTab, becomes_true, css, wait }
 import ./rules/attempt { fly }
 import ./rules/journal
 import ./rules/weather { Weather }
-import ./player { best, draw_row, draw_stem, draw_strays, fly_afresh, open_game, open_sky }
+import ./player { best, blow, draw_row, draw_stem, draw_strays, fly_afresh, ghosts, open_game }
+import ./player { open_sky }
 import ./stored { journal_key, lose_journal, old_spare_key, old_spare_text, one_good_puff }
 import ./stored { open_with, spare_key }
 
@@ -174,4 +176,19 @@ test "the player is told at each flight whose spare can't be kept, and at no oth
     expect becomes_true(3s, () => tab.has_text(css("body"), "spare copy")) == is_full
     wait(10s)
   }
+}
+
+test "the game goes on if what was saved is damaged" {
+  tab = open_with(`{"logbooks":{"dawn:HI":{"best":[{"x":-4,"y":9}]}}}`)
+  draw_stem(tab)
+  blow(tab)
+  expect ghosts(tab) == ["10"]
+}
+
+test "the game goes on if nothing can be saved" {
+  tab = open_game()
+  tab.set_storage_full(true)
+  draw_stem(tab)
+  blow(tab)
+  expect ghosts(tab) == ["10"]
 }
