@@ -21,7 +21,9 @@ pub data Banner { center: Vector, width: F64, height: F64 }
 
 pub data Letter { strokes: List<Stroke> }
 
-pub type Misprint = blank | unknown_letter(Char) | too_many_characters(Int) | too_long
+pub type Misprint = blank | unknown_letter(Char) | too_many_characters(Int)
+
+pub data TooLongForBanner {}
 
 // What someone typed, in capitals and with single spaces, and with each accent joined to its
 // letter.
@@ -49,15 +51,19 @@ fn usual_form(letter: Char) -> Char {
   if alphabet.glyph(usual) is none { letter } else { usual }
 }
 
-// The letters that show, so without the spaces.
+// One line, as large as the banner allows.
 pub fn lay_out(greeting: Str, banner: Banner) -> List<Letter> {
   glyphs = spell(greeting)
-  units_wide = width_of(glyphs)
-  scale = min(banner.height / letter_height, banner.width / max(units_wide, 1.0))
-  if scale * letter_height < least_height { fail Misprint.too_long }
+  scale = min(banner.height / letter_height, banner.width / max(width_of(glyphs), 1.0))
+  if scale * letter_height < least_height { fail TooLongForBanner {} }
 
+  line_of(glyphs, banner.center, scale)
+}
+
+// The letters that show, so without the spaces.
+fn line_of(glyphs: [Glyph], center: Vector, scale: F64) -> List<Letter> {
   var letters = List<Letter>()
-  var corner = banner.center - Vector { x: units_wide, y: letter_height } * (scale / 2.0)
+  var corner = center - Vector { x: width_of(glyphs), y: letter_height } * (scale / 2.0)
   for glyph in glyphs {
     if not glyph.strokes.is_empty() { letters.push(place(glyph, corner, scale)) }
     corner.x += (glyph.width + letter_gap) * scale
@@ -73,12 +79,12 @@ pub fn stack(lines: [Text], top: Vector) -> List<Letter> {
   scale = least_height / letter_height
   var letters = List<Letter>(), y = top.y
   for line in lines {
-    ys = spell(line)
-      .flat_map(glyph => glyph.strokes.flat_map(it => it.points.map(point => point.y)))
+    glyphs = spell(line)
+    ys = glyphs.flat_map(glyph => glyph.strokes.flat_map(it => it.points.map(point => point.y)))
     highest = min(ys.min() else 0.0, 0.0)
     lowest = max(ys.max() else 0.0, letter_height)
     center = Vector { x: top.x, y: y + (letter_height / 2.0 - highest) * scale }
-    letters.append(lay_out(line, Banner { center, width: F64.infinity(), height: least_height }))
+    letters.append(line_of(glyphs, center, scale))
     y += (lowest - highest + line_gap) * scale
   }
 

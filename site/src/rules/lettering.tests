@@ -33,7 +33,7 @@ test "every letter can be written, inside the banner" {
 test "a greeting that can't be lettered says why" {
   expect lay_out("  ", banner) fails Misprint.blank
   expect lay_out("HØ", banner) fails Misprint.unknown_letter('Ø')
-  expect lay_out("GOOD MORNING", banner) fails Misprint.too_long
+  expect lay_out("GOOD MORNING", banner) fails TooLongForBanner {}
 }
 
 expect tidy("  hi   Mum! ") == "HI MUM!"

@@ -1,5 +1,5 @@
 // A level is a greeting that has been traced back through a wind, and found to be possible.
-import ./lettering { Banner, Letter, Misprint }
+import ./lettering { Banner, Letter, Misprint, TooLongForBanner }
 import ./pen
 import ./score { Score, is_covered, judge }
 import ./sky { Spot }
@@ -15,11 +15,15 @@ pub data Forecast { wind: Wind, arrival: Size, vapor: Size, banner: Banner }
 // The strokes that the wind will bend into one letter, and a puff for each dot that they miss.
 pub data Trace { strokes: List<List<Vector>>, extras: List<Spot> = [] }
 
+// Why a greeting can't go on the banner. It may yet be given room, so the player isn't told.
+pub type Misfit = too_long | outside_sky | too_much_vapor(needed: Int)
+
+// Why a greeting can't be played in a sky at all.
 pub type Refusal =
   | misprint(Misprint)
   | too_wide(words: List<Text>)
+  | no_room
   | outside_sky
-  | too_much_vapor(needed: Int)
   | torn_apart
 
 pub type Level {
@@ -72,7 +76,7 @@ fn Forecast.fill_gaps(self, edit traces: List<Trace>, letters: [Letter], drawn: 
 }
 
 // A greeting on the forecast's banner, with the forecast's vapor.
-pub fn Level.new(greeting: Str, forecast: Forecast) -> Level fails Refusal {
+pub fn Level.new(greeting: Str, forecast: Forecast) -> Level fails Misfit | Refusal {
   claim if succeeds {
     result.greeting == greeting and identical(result.forecast, forecast)
   }
@@ -81,15 +85,25 @@ pub fn Level.new(greeting: Str, forecast: Forecast) -> Level fails Refusal {
     identical(result.dots, lettering.dots_of(lettering.lay_out(greeting, forecast.banner)))
   }
 
-  letters = lettering.lay_out(greeting, forecast.banner) catch e { fail Refusal.misprint(e) }
-  traced(greeting, [greeting], letters, forecast, is_given_room: false)
+  letters = lettering.lay_out(greeting, forecast.banner) catch e {
+    match e {
+      TooLongForBanner(_) => fail Misfit.too_long
+      Misprint(misprint) => fail Refusal.misprint(misprint)
+    }
+  }
+
+  trial = forecast.try_out(letters) else fail Misfit.outside_sky
+  if trial.answer.size > forecast.vapor { fail Misfit.too_much_vapor(trial.answer.size) }
+  trial.into_level(greeting, [greeting], forecast)
 }
 
 // A greeting on these lines, which hang from `top`, with as much vapor as that calls for.
 pub fn Level.given_room(greeting: Str, lines: [Text], top: Vector, forecast: Forecast) -> Level {
   claim if succeeds { result.greeting == greeting and result.has_room_in(forecast) }
 
-  traced(greeting, lines, lettering.stack(lines, top), forecast, is_given_room: true)
+  trial = forecast.try_out(lettering.stack(lines, top)) else fail Refusal.outside_sky
+  vapor = vapor_with_room(trial.answer.size, forecast.vapor)
+  trial.into_level(greeting, lines, Forecast { ..forecast, vapor })
 }
 
 // It has the forecast's wind and tick, and the vapor that goes with being given room.
@@ -109,32 +123,35 @@ pub fn vapor_with_room(needed: Size, least: Size) -> Size {
   max((needed * 5).ceil_div(40) * 10, least)
 }
 
-// The only way to make a level. It traces the greeting back, draws the result with the player's own
-// pen, and then lets the wind blow that forward to see that it scores full marks.
-fn traced(
-  greeting: Str,
-  lines: [Text],
-  letters: [Letter],
-  forecast: Forecast,
-  is_given_room: Bool,
-) -> Level fails Refusal {
-  dots = lettering.dots_of(letters)
-  if dots.is_empty() { fail Refusal.misprint(:blank) }
+// What comes of tracing some letters back, drawing that with the player's own pen, and letting the
+// wind blow it forward again.
+data Trial { dots: List<Vector>, traces: List<Trace>, answer: List<Spot>, earned: Score }
 
-  var traces = letters.map(letter => forecast.trace(letter))
-  var answer = puffs_along(traces) else fail Refusal.outside_sky
-  var earned = forecast.score(dots, answer)
+// This is none if the drawing would leave the sky.
+fn Forecast.try_out(self, letters: [Letter]) -> Trial? {
+  dots = lettering.dots_of(letters)
+  var traces = letters.map(letter => @trace(letter))
+  var answer = try puffs_along(traces)
+  var earned = @score(dots, answer)
   if earned.covered < dots.size {
-    forecast.fill_gaps(edit traces, letters, answer)
-    answer = puffs_along(traces) else fail Refusal.outside_sky
-    earned = forecast.score(dots, answer)
+    @fill_gaps(edit traces, letters, answer)
+    answer = try puffs_along(traces)
+    earned = @score(dots, answer)
   }
 
-  vapor = if is_given_room { vapor_with_room(answer.size, forecast.vapor) } else { forecast.vapor }
-  if answer.size > vapor { fail Refusal.too_much_vapor(answer.size) }
+  Trial { dots, traces, answer, earned }
+}
+
+// The only way to make a level.
+fn Trial.into_level(take self, greeting: Str, lines: [Text], forecast: Forecast) -> Level {
+  proved require @answer.size <= forecast.vapor
+  proved require puffs_along(@traces) == @answer and @earned == forecast.score(@dots, @answer)
+
+  Trial { dots, traces, answer, earned } = take self
+  if dots.is_empty() { fail Refusal.misprint(:blank) }
   if earned.points() != dots.size { fail Refusal.torn_apart }
 
-  Level { greeting, lines, forecast: Forecast { ..forecast, vapor }, dots, traces, answer }
+  Level { greeting, lines, forecast, dots, traces, answer }
 }
 
 // This is none if a stroke leaves the sky.

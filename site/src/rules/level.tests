@@ -16,13 +16,13 @@ test "the answer is the greeting, moved upwind" {
 
 test "a greeting needs all of its vapor, and no more" {
   expect Level("L", Forecast { ..steady, vapor: 31 }).answer.size == 31
-  expect Level("L", Forecast { ..steady, vapor: 30 }) fails Refusal.too_much_vapor(31)
+  expect Level("L", Forecast { ..steady, vapor: 30 }) fails Misfit.too_much_vapor(31)
 }
 
 test "a greeting that would have to start outside the sky is refused" {
   expect Level("L", blowing(:breeze(225.0, 0.0))).answer[0].x == 1
-  expect Level("L", blowing(:breeze(226.0, 0.0))) fails Refusal.outside_sky
-  expect Level("L", blowing(:breeze(0.0, -104.0))) fails Refusal.outside_sky
+  expect Level("L", blowing(:breeze(226.0, 0.0))) fails Misfit.outside_sky
+  expect Level("L", blowing(:breeze(0.0, -104.0))) fails Misfit.outside_sky
 }
 
 test "a greeting that the wind would tear is refused" {
@@ -70,7 +70,7 @@ fn expect_accepted_if_fair(greeting: Str, forecast: Forecast) -> Int {
   }
 
   needed = level.answer.size
-  expect Level(greeting, Forecast { ..forecast, vapor: needed - 1 }) fails Refusal.too_much_vapor(
+  expect Level(greeting, Forecast { ..forecast, vapor: needed - 1 }) fails Misfit.too_much_vapor(
     needed
   )
   extras.size

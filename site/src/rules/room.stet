@@ -20,7 +20,7 @@ pub fn find(greeting: Str, forecast: Forecast) -> Level fails Refusal {
 
 fn search(greeting: Str, forecast: Forecast) -> Level {
   airspace = Airspace(forecast.wind, forecast.arrival)
-  var refusal = Refusal.misprint(:too_long)
+  var refusal = Refusal.no_room
   for count in 1..=most_lines {
     for lines in lettering.breakings(greeting, count) {
       for top in open_places(lines, airspace) {

@@ -1,5 +1,5 @@
 import ./fixtures { characters, steady }
-import ./level { vapor_with_room }
+import ./level { Misfit, vapor_with_room }
 import ./weather { Puzzle, Weather }
 
 fn offered(greeting: Str, weather: Weather) -> Level? {
@@ -63,9 +63,9 @@ test "nothing that the first alphabet can put on a banner is out of view" {
 test "each kind of misfit is given room" {
   (dawn, morning, sunset) =
     (Weather.dawn.forecast(), Weather.morning.forecast(), Weather.sunset.forecast())
-  expect Level("ANNA", dawn) fails Refusal.too_much_vapor(152)
-  expect Level("SOPHIE", dawn) fails Refusal.misprint(:too_long)
-  expect Level("SOPHIE", sunset) fails Refusal.outside_sky
+  expect Level("ANNA", dawn) fails Misfit.too_much_vapor(152)
+  expect Level("SOPHIE", dawn) fails Misfit.too_long
+  expect Level("SOPHIE", sunset) fails Misfit.outside_sky
   expect not Level("ÇA!", morning).dots.all(is_in_view)
   for (weather, greeting) in [
     (Weather.dawn, "ANNA"),
@@ -87,7 +87,7 @@ test "a refusal names each word that's too wide by itself, once" {
 
 test "a word can be too wide for one wind, and words that each fit can be too many" {
   expect Puzzle(:dawn, "HI ALEXANDER") fails Refusal.too_wide(["ALEXANDER"])
-  expect Puzzle(:noon, "WWWWW WWWWW WWWWW WWWWW") fails Refusal.misprint(:too_long)
+  expect Puzzle(:noon, "WWWWW WWWWW WWWWW WWWWW") fails Refusal.no_room
 }
 
 test "a greeting can have 30 characters, and no more" {

@@ -1,7 +1,7 @@
 // The eight skies of a day, from dawn to night, each with its own wind and greeting.
 import ./airspace { is_in_view }
 import ./lettering { Banner }
-import ./level { Forecast, Level }
+import ./level { Forecast, Level, Misfit }
 import ./room
 import ./vector { Vector }
 import ./wind { Current, Wind }
@@ -105,10 +105,7 @@ pub fn Puzzle.new(weather: Weather, greeting: Str) -> Puzzle {
 
 // This is none if the greeting has to be given room.
 fn on_banner(greeting: Str, forecast: Forecast) -> Level? {
-  level = Level(greeting, forecast) catch refusal {
-    if refusal is :misprint(:too_long) | :outside_sky | :too_much_vapor(_) { return none }
-    fail refusal
-  }
+  level = Level(greeting, forecast) catch Misfit(_) { return none }
 
   // A comma or a cedilla can hang down behind the balloon.
   if level.dots.all(is_in_view) { level } else { none }

@@ -21,17 +21,16 @@ fn check(weather: Weather, greeting: Str) -> Finding {
   :fits(Puzzle(weather, greeting) catch refusal { return :refused(refusal) })
 }
 
-fn explain(refusal: Refusal, weather: Weather) -> Text {
+fn explain(refusal: Refusal) -> Text {
   match refusal {
     :misprint(:blank) => "Waiting for a greeting"
     :misprint(:unknown_letter(letter)) => "The cloud folk can’t write {name(letter)}"
     :misprint(:too_many_characters(count)) =>
       "It has {count} characters, and the most is {lettering.most_characters}"
-    :misprint(:too_long) => "Too long for this sky, even on three lines"
+    :no_room => "Too long for this sky, even on three lines"
     :too_wide([word]) => "{word} is too wide for this sky"
     :too_wide(words) => "{words.join(" and ")} are each too wide for this sky"
     :outside_sky => "It would have to start outside the sky"
-    :too_much_vapor(needed) => "Needs {needed} vapor, and there’s only {weather.vapor}"
     :torn_apart => "This wind would tear it apart"
   }
 }
@@ -117,7 +116,7 @@ view SkyChoice(weather: Weather, greeting: Str, on.choose: Puzzle) {
           "Play"
         </button>
       }
-      :refused(refusal) => <span class="finding refused">{explain(refusal, weather)}</span>
+      :refused(refusal) => <span class="finding refused">{explain(refusal)}</span>
     }
   </li>
 }
