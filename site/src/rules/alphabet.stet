@@ -59,32 +59,53 @@ table outline(letter: Char) -> Str? {
 }
 
 // A trail of cloud is nearly 3 units thick, so accents are large and stand well off their letters.
-table Accent | letters: Str | outline: Str {
-  acute      | "ÁÉÍÓÚ"      | "0,-3.8 3.2,-6"
-  grave      | "ÀÈÌÒÙ"      | "0,-6 3.2,-3.8"
-  circumflex | "ÂÊÎÔÛ"      | "0,-3.8 2.9,-6.6 | 2.9,-6.6 5.8,-3.8"
-  diaeresis  | "ÄËÏÖÜ"      | "0,-3.8 | 4,-3.8"
-  tilde      | "ÃÑÕ"        | "0,-4 ~1.4,-7.4 3.5,-5 ~5.6,-2.6 7,-6"
-  ring       | "Å"          | "2,-7.8 ~0,-7.8 0,-5.8 ~0,-3.8 2,-3.8 ~4,-3.8 4,-5.8 ~4,-7.8 2,-7.8"
-  cedilla    | "Ç"          | "1.9,10 1.7,11.6 | 1.7,11.6 ~3.4,12 3.2,13.2 ~2.9,14.6 0,14.2"
+table Accent | outline: Str {
+  acute      | "0,-3.8 3.2,-6"
+  grave      | "0,-6 3.2,-3.8"
+  circumflex | "0,-3.8 2.9,-6.6 | 2.9,-6.6 5.8,-3.8"
+  diaeresis  | "0,-3.8 | 4,-3.8"
+  tilde      | "0,-4 ~1.4,-7.4 3.5,-5 ~5.6,-2.6 7,-6"
+  ring       | "2,-7.8 ~0,-7.8 0,-5.8 ~0,-3.8 2,-3.8 ~4,-3.8 4,-5.8 ~4,-7.8 2,-7.8"
+  cedilla    | "1.9,10 1.7,11.6 | 1.7,11.6 ~3.4,12 3.2,13.2 ~2.9,14.6 0,14.2"
+}
+
+// Each accented letter is a plain one and an accent.
+table parts(letter: Char) -> (Char, Accent?) {
+  'Á'  => ('A', :acute)
+  'À'  => ('A', :grave)
+  'Â'  => ('A', :circumflex)
+  'Ä'  => ('A', :diaeresis)
+  'Ã'  => ('A', :tilde)
+  'Å'  => ('A', :ring)
+  'Ç'  => ('C', :cedilla)
+  'É'  => ('E', :acute)
+  'È'  => ('E', :grave)
+  'Ê'  => ('E', :circumflex)
+  'Ë'  => ('E', :diaeresis)
+  'Í'  => ('I', :acute)
+  'Ì'  => ('I', :grave)
+  'Î'  => ('I', :circumflex)
+  'Ï'  => ('I', :diaeresis)
+  'Ñ'  => ('N', :tilde)
+  'Ó'  => ('O', :acute)
+  'Ò'  => ('O', :grave)
+  'Ô'  => ('O', :circumflex)
+  'Ö'  => ('O', :diaeresis)
+  'Õ'  => ('O', :tilde)
+  'Ú'  => ('U', :acute)
+  'Ù'  => ('U', :grave)
+  'Û'  => ('U', :circumflex)
+  'Ü'  => ('U', :diaeresis)
+  else => (letter, none)
 }
 
 // The letter without its accent.
-pub table plain(letter: Char) -> Char {
-  'Á' or 'À' or 'Â' or 'Ä' or 'Ã' or 'Å' => 'A'
-  'Ç'                                    => 'C'
-  'É' or 'È' or 'Ê' or 'Ë'               => 'E'
-  'Í' or 'Ì' or 'Î' or 'Ï'               => 'I'
-  'Ñ'                                    => 'N'
-  'Ó' or 'Ò' or 'Ô' or 'Ö' or 'Õ'        => 'O'
-  'Ú' or 'Ù' or 'Û' or 'Ü'               => 'U'
-  else                                   => letter
-}
+pub fn plain(letter: Char) -> Char { parts(letter).0 }
 
 pub fn glyph(letter: Char) -> Glyph? {
-  base = drawn(try outline(plain(letter)))
-  accent = Accent.all.first_where(it => it.letters.contains("{letter}")) else return base
-  mark = drawn(accent.outline)
+  (plain_letter, accent) = parts(letter)
+  base = drawn(try outline(plain_letter))
+  mark = drawn(accent?.outline else return base)
   width = max(base.width, mark.width)
   Glyph { strokes: base.centered_in(width) + mark.centered_in(width), width }
 }
