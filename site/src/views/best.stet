@@ -1,8 +1,9 @@
 // The best score so far, and the drawing that loops beside the sky and can be watched at full size.
 import icons { Icon }
+import ./loop_button { LoopButton }
 import ./show { OwnShow }
 import ./sky_loop { SkyLoop }
-import ./verdict { Stars }
+import ./stars { Stars }
 import ../rules/attempt { Attempt, fly }
 import ../state/game
 
@@ -35,7 +36,15 @@ view Result(best: Attempt, looping: Attempt) {
     <Stars count={best.stars}/>
   </h3>
   <SkyLoop puzzle={game.puzzle} attempt={looping}/>
-  <UseMyBest best={best} looping={looping} key={game.puzzle.key()}/>
+  <LoopButton
+    key={game.puzzle.key()}
+    is_offered={looping.puffs != best.puffs}
+    outcome="Your best loops now."
+    caption="Your choice: {looping.points()} of {game.puzzle.level.dots.size}"
+    on.press={game.end_choice()}
+  >
+    "Use my best"
+  </LoopButton>
   <div class="actions">
     <button id="watch" on.click={@is_watching = true}>
       <Icon name={icons.expand}/>"Watch and share"
@@ -46,26 +55,5 @@ view Result(best: Attempt, looping: Attempt) {
   </div>
   if @is_watching {
     <OwnShow attempt={looping} key={looping.puffs} on.close={@is_watching = false}/>
-  }
-}
-
-view UseMyBest(best: Attempt, looping: Attempt) {
-  var was_pressed = false
-
-  // The button is about to go, so it hands the focus on, as Use this one does.
-  fn end_choice() {
-    game.end_choice()
-    @was_pressed = true
-    Window.focus("watch")
-  }
-
-  if looping.puffs != best.puffs {
-    <div class="choice">
-      <p class="chosen">"Your choice: {looping.points()} of {game.puzzle.level.dots.size}"</p>
-      <button on.click={end_choice()}>"Use my best"</button>
-    </div>
-  } else if @was_pressed {
-    // This holds the button's place, so that Improve doesn't slide under the pointer.
-    <p class="in-use">"Your best loops now."</p>
   }
 }

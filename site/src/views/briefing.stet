@@ -1,6 +1,6 @@
 // What there is to know about a sky before drawing in it.
 import icons { Icon }
-import ./verdict { Stars }
+import ./stars { Stars }
 import ../rules/score
 import ../rules/weather { Weather }
 import ../state/game

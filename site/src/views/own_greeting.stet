@@ -1,9 +1,9 @@
 // Lets the player choose the words. They're traced back through every sky, to see where they fit.
 import browser
 import icons { Icon }
-import unicode
 import worker
 import widgets/dialog
+import ./refusals
 import ../paint/balloon
 import ../paint/brush { Brush }
 import ../paint/scenery
@@ -19,30 +19,6 @@ type Finding = tracing | fits(Puzzle) | refused(Refusal)
 
 fn check(weather: Weather, greeting: Str) -> Finding {
   :fits(Puzzle(weather, greeting) catch refusal { return :refused(refusal) })
-}
-
-fn explain(refusal: Refusal) -> Text {
-  match refusal {
-    :misprint(:blank) => "Waiting for a greeting"
-    :misprint(:unknown_letter(letter)) => "The cloud folk can’t write {name(letter)}"
-    :misprint(:too_many_characters(count)) =>
-      "It has {count} characters, and the most is {lettering.most_characters}"
-    :no_room => "Too long for this sky, even on three lines"
-    :too_wide([word]) => "{word} is too wide for this sky"
-    :too_wide(words) => "{words.join(" and ")} are each too wide for this sky"
-    :outside_sky => "It would have to start outside the sky"
-    :torn_apart => "This wind would tear it apart"
-  }
-}
-
-// One that wouldn't show between quotes goes by its number.
-fn name(letter: Char) -> Text {
-  is_unseen = not unicode.is_printable(letter) or unicode.is_default_ignorable(letter)
-  if is_unseen or unicode.mark_category(letter) is not none {
-    "U+{Int(letter).hex(4).upper_ascii()}"
-  } else {
-    "“{letter}”"
-  }
 }
 
 pub view OwnGreeting() {
@@ -116,7 +92,7 @@ view SkyChoice(weather: Weather, greeting: Str, on.choose: Puzzle) {
           "Play"
         </button>
       }
-      :refused(refusal) => <span class="finding refused">{explain(refusal)}</span>
+      :refused(refusal) => <span class="finding refused">{refusals.explain(refusal)}</span>
     }
   </li>
 }

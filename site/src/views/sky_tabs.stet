@@ -1,6 +1,6 @@
 // The row of skies, each with the stars that its own greeting has earned.
 import widgets/tabs
-import ./verdict { Stars }
+import ./stars { Stars }
 import ../rules/attempt { fly }
 import ../rules/weather { Weather }
 import ../state/game

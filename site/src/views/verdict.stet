@@ -1,7 +1,8 @@
 // What an attempt scored, and what the visitors made of it.
 import icons { Icon }
+import ./loop_button { LoopButton }
+import ./stars { Stars }
 import ../rules/attempt { Attempt }
-import ../rules/score { max_stars }
 import ../rules/weather { Weather }
 import ../state/game
 
@@ -23,27 +24,15 @@ pub view Verdict(attempt: Attempt) {
       " = "
       <strong>{attempt.points()}</strong>
     </p>
-    <UseThisOne attempt={attempt}/>
+    <LoopButton
+      is_offered={game.looping?.puffs != attempt.puffs}
+      outcome="This one loops now."
+      on.press={game.choose_landed_flight()}
+    >
+      <Icon name={icons.repeat}/>"Use this one"
+    </LoopButton>
     if attempt.stars > 0 { <Onward/> }
   </section>
-}
-
-view UseThisOne(attempt: Attempt) {
-  var was_pressed = false
-
-  // The button is about to go, so it hands the focus to what's likely to be wanted next.
-  fn choose() {
-    game.choose_landed_flight()
-    @was_pressed = true
-    Window.focus("watch")
-  }
-
-  if game.looping?.puffs != attempt.puffs {
-    <button on.click={choose()}><Icon name={icons.repeat}/>"Use this one"</button>
-  } else if @was_pressed {
-    // This holds the button's place, or a double click would go on to the next sky.
-    <p class="in-use">"This one loops now."</p>
-  }
 }
 
 view Onward() {
@@ -54,10 +43,4 @@ view Onward() {
   } else {
     <p>"That was the day’s last balloon. Try a greeting of your own!"</p>
   }
-}
-
-pub view Stars(count: Size) {
-  <span class="stars" role="img" aria-label="{count} of {max_stars} stars">
-    for i in 0..max_stars { <span class.earned={i < count}>"★"</span> }
-  </span>
 }

@@ -4,7 +4,7 @@ import icons { Icon }
 import worker
 import extra/data_table { Query }
 import widgets/dialog
-import ./verdict { Stars }
+import ./stars { Stars }
 import ../rules/album { Standing }
 import ../rules/weather { Puzzle, Weather }
 import ../state/album as kept
