@@ -10,7 +10,7 @@ import time
 sys.dont_write_bytecode = True
 sys.path.insert(0, sys.path[0] + "/support")
 from chromium import expect_soon
-from player import new_player
+from runner import run_tests
 
 # These have the most puffs, the most places to try and the most ways to break, with room and without.
 HARDEST = ["BBBBBBBBB BBBBBBBBBB BBBBBBBBB", "ANNA", "I " * 14 + "II", "W " * 14 + "WW", "Å " * 14 + "ÅÇ"]
@@ -26,8 +26,8 @@ WATCH = """{
   }, 5);
 }"""
 
-
-# The ticket's three seconds are doubled, for a slow machine that's running other scripts too.
+# Every sky should answer within three seconds. That's doubled, for a slow machine that's running other
+# scripts too.
 MOST_SECONDS = 6
 MOST_SECONDS_HELD_UP = 1
 
@@ -95,8 +95,7 @@ def the_largest_drawing_is_chosen(player):
     player.await_verdict()
     player.tab.run("setTimeout(() => document.querySelector('.verdict button').click(), 200)")
     expect_smooth(player, "1700 puffs chosen", lambda: count(player, ".chosen") == 1)
-    player.click("Watch and share")
-    assert "&cloud=x1700-" in player.tab.run("document.querySelector('dialog input').value")
+    assert player.shared_puffs() == 1700
 
 
 def a_browser_that_refuses_workers_and_records_still_answers(player):
@@ -110,11 +109,12 @@ def a_browser_that_refuses_workers_and_records_still_answers(player):
     assert count(player, "dialog canvas") == 8
 
 
-for test in [
-    every_sky_answers_in_time,
-    fifty_rows_are_scored,
-    the_largest_drawing_is_chosen,
-    a_browser_that_refuses_workers_and_records_still_answers,
-]:
-    with new_player() as player:
-        test(player)
+# These are timed, so they run one at a time.
+run_tests(
+    [
+        every_sky_answers_in_time,
+        fifty_rows_are_scored,
+        the_largest_drawing_is_chosen,
+        a_browser_that_refuses_workers_and_records_still_answers,
+    ]
+)

@@ -4,12 +4,12 @@
 A page test always waits for IndexedDB, and can't have it refuse a read, so this drives Chromium.
 """
 import sys
-from concurrent.futures import ThreadPoolExecutor
 
 sys.dont_write_bytecode = True
 sys.path.insert(0, sys.path[0] + "/support")
 from chromium import expect_soon
-from player import STEM, THREE_PUFFS, new_player
+from player import STEM, THREE_PUFFS
+from runner import run_tests
 
 
 def a_quick_stroke_is_added_to_the_kept_drawing(player):
@@ -148,21 +148,15 @@ def the_player_is_told_if_their_drawing_cannot_be_kept(player):
         expect_soon(lambda: "be saved on this device" in player.text("body"), True)
 
 
-def run(test, *arguments):
-    with new_player() as player:
-        test(player, *arguments)
-
-
-# Most of the time goes in waiting, so the tests run side by side.
-with ThreadPoolExecutor(3) as pool:
-    runs = [
-        pool.submit(run, no_change_costs_a_drawing_that_has_not_been_read, "slow"),
-        pool.submit(run, no_change_costs_a_drawing_that_has_not_been_read, "no_reading"),
-        pool.submit(run, no_change_costs_a_drawing_that_has_not_been_read, "no_storage"),
-        pool.submit(run, a_quick_stroke_is_added_to_the_kept_drawing),
-        pool.submit(run, the_kept_drawing_has_first_call_on_the_vapor),
-        pool.submit(run, a_quick_stroke_is_kept_where_there_was_no_drawing),
-        pool.submit(run, the_player_is_told_if_their_drawing_cannot_be_kept),
-    ]
-    for each in runs:
-        each.result()
+run_tests(
+    [
+        (no_change_costs_a_drawing_that_has_not_been_read, "slow"),
+        (no_change_costs_a_drawing_that_has_not_been_read, "no_reading"),
+        (no_change_costs_a_drawing_that_has_not_been_read, "no_storage"),
+        a_quick_stroke_is_added_to_the_kept_drawing,
+        the_kept_drawing_has_first_call_on_the_vapor,
+        a_quick_stroke_is_kept_where_there_was_no_drawing,
+        the_player_is_told_if_their_drawing_cannot_be_kept,
+    ],
+    at_once=3,
+)

@@ -9,7 +9,8 @@ import time
 sys.dont_write_bytecode = True
 sys.path.insert(0, sys.path[0] + "/support")
 from chromium import expect_soon
-from player import OTHER_STEM, STEM, THREE_PUFFS, WHOLE_HI, new_player
+from player import OTHER_STEM, STEM, THREE_PUFFS, WHOLE_HI
+from runner import run_tests
 
 
 def a_worse_flight_in_a_second_window_leaves_the_best_when_storage_is_full(first):
@@ -75,17 +76,18 @@ def the_spares_hold_the_best_flight_of_windows_that_know_nothing_of_each_other(p
         player.expect_best(points, puffs)
 
 
-def run(test, *arguments):
-    print(test.__name__, *arguments, flush=True)
-    with new_player(is_hurried=True) as player:
-        test(player, *arguments)
-
-
-run(a_worse_flight_in_a_second_window_leaves_the_best_when_storage_is_full)
-for trouble in ["deaf", "slow", "no_reading"]:
-    run(the_spares_hold_the_best_flight_of_windows_that_know_nothing_of_each_other, trouble)
-for trouble in ["slow", "no_reading"]:
-    run(a_better_spare_that_has_not_been_read_survives, trouble)
-    run(a_best_has_a_spare_though_the_spares_were_not_read, trouble)
-run(the_player_is_told_if_there_is_no_spare, "no_storage", "couldn’t keep a spare")
-run(the_player_is_told_if_there_is_no_spare, "slow", "hasn’t kept a spare")
+run_tests(
+    [
+        a_worse_flight_in_a_second_window_leaves_the_best_when_storage_is_full,
+        (the_spares_hold_the_best_flight_of_windows_that_know_nothing_of_each_other, "deaf"),
+        (the_spares_hold_the_best_flight_of_windows_that_know_nothing_of_each_other, "slow"),
+        (the_spares_hold_the_best_flight_of_windows_that_know_nothing_of_each_other, "no_reading"),
+        (a_better_spare_that_has_not_been_read_survives, "slow"),
+        (a_better_spare_that_has_not_been_read_survives, "no_reading"),
+        (a_best_has_a_spare_though_the_spares_were_not_read, "slow"),
+        (a_best_has_a_spare_though_the_spares_were_not_read, "no_reading"),
+        (the_player_is_told_if_there_is_no_spare, "no_storage", "couldn’t keep a spare"),
+        (the_player_is_told_if_there_is_no_spare, "slow", "hasn’t kept a spare"),
+    ],
+    is_hurried=True,
+)

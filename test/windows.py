@@ -8,7 +8,13 @@ import sys
 sys.dont_write_bytecode = True
 sys.path.insert(0, sys.path[0] + "/support")
 from chromium import expect_soon
-from player import STEM, THREE_PUFFS, WHOLE_HI, new_player
+from player import STEM, THREE_PUFFS, WHOLE_HI
+from runner import run_tests
+
+
+def draw_three_puffs(first):
+    first.open()
+    first.draw(THREE_PUFFS)
 
 
 def a_window_follows_another_when_local_storage_is_full(first):
@@ -64,12 +70,12 @@ def windows_that_draw_at_once_keep_their_own_puzzles_and_agree_on_a_shared_one(f
     assert int(first.text(".vapor span").split()[1]) < 107
 
 
-for test in [
-    a_window_follows_another_when_local_storage_is_full,
-    a_window_that_is_refused_the_newer_drawing_does_not_save_over_it,
-    windows_that_draw_at_once_keep_their_own_puzzles_and_agree_on_a_shared_one,
-]:
-    with new_player(is_hurried=True) as player:
-        player.open()
-        player.draw(THREE_PUFFS)
-        test(player)
+run_tests(
+    [
+        a_window_follows_another_when_local_storage_is_full,
+        a_window_that_is_refused_the_newer_drawing_does_not_save_over_it,
+        windows_that_draw_at_once_keep_their_own_puzzles_and_agree_on_a_shared_one,
+    ],
+    prepare=draw_three_puffs,
+    is_hurried=True,
+)

@@ -1,8 +1,6 @@
 """A player whose browser is slow to read what's kept, or refuses to."""
-import contextlib
 import json
 
-import chromium
 from chromium import expect_soon
 
 # This runs before the page does. The address's fragment names the trouble, until mend() ends it.
@@ -156,14 +154,14 @@ class Player:
         self.await_verdict()
         self.settle()
 
+    def shared_puffs(self):
+        """How many puffs the link holds. This opens Watch and share if it's closed, and leaves it open."""
+        if not self.text("dialog"):
+            self.click("Watch and share")
+        link = self.tab.run("document.querySelector('dialog input').value")
+        return int(link.split("&cloud=x")[1].split("-")[0])
+
     def expect_best(self, points, puffs):
         expect_soon(lambda: self.text(".best .points"), f"Your best: {points} of 41")
-        self.click("Watch and share")
-        assert f"&cloud=x{puffs}-" in self.tab.run("document.querySelector('dialog input').value")
+        assert self.shared_puffs() == puffs
         self.click("Close")
-
-
-@contextlib.contextmanager
-def new_player(is_hurried=False):
-    with chromium.open_tab() as tab:
-        yield Player(tab, is_hurried)
