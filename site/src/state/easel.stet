@@ -101,7 +101,8 @@ pub fn try_again() {
   if @news == :newer_drawing { show_newer_drawing() } else { start_from([]) }
 }
 
-// This is Improve. The crosses belong to the drawing that was flown, so they go with any other.
+// Improve starts from the drawing that loops, and Try again from none. The crosses belong to the
+// drawing that was flown, so they go if this is any other.
 pub fn start_from(puffs: [Spot]) {
   if @crossed_flight?.puffs != puffs { @sheet.drop_crosses() }
   redraw(puffs)
